@@ -1,0 +1,86 @@
+// Rectangles of whole pixels, and the search for those that overlap.
+
+// Pixels count from the screen's top left corner. The column `right` and the row `bottom` are just
+// outside the rectangle, so two that only touch have no pixel in common.
+pub data Rect { left: Int, top: Int, right: Int, bottom: Int } where left < right and top < bottom
+
+pub fn Rect.width(self) -> Int { @right - @left }
+
+pub fn Rect.height(self) -> Int { @bottom - @top }
+
+pub fn Rect.has(self, x: Int, y: Int) -> Bool { @left <= x < @right and @top <= y < @bottom }
+
+pub fn Rect.covers(self, other: Rect) -> Bool {
+  @left <= other.left and other.right <= @right and @top <= other.top and other.bottom <= @bottom
+}
+
+pub fn Rect.overlaps(self, other: Rect) -> Bool {
+  // No shared pixel is missed, and there's no overlap without one.
+  claim every x: Int {
+    every y: Int {
+      if @has(x, y) and other.has(x, y) { result }
+    }
+  }
+
+  spec corner = (max(@left, other.left), max(@top, other.top))
+  claim if result { @has(corner.0, corner.1) and other.has(corner.0, corner.1) }
+
+  @left < other.right and other.left < @right and @top < other.bottom and other.top < @bottom
+}
+
+// Returns the smallest rectangle that covers both.
+pub fn Rect.joined(self, other: Rect) -> Rect {
+  claim result.covers(self) and result.covers(other)
+
+  Rect {
+    left: min(@left, other.left),
+    top: min(@top, other.top),
+    right: max(@right, other.right),
+    bottom: max(@bottom, other.bottom),
+  }
+}
+
+// Returns the pixels that are in both.
+pub fn Rect.shared_with(self, other: Rect) -> Rect? {
+  if not @overlaps(other) { return none }
+  Rect {
+    left: max(@left, other.left),
+    top: max(@top, other.top),
+    right: min(@right, other.right),
+    bottom: min(@bottom, other.bottom),
+  }
+}
+
+// Whether `pairs` has every overlap of rectangle `b` with the first `count` rectangles.
+spec fn lists_overlaps(pairs: [(Int, Int)], rects: [Rect], b: Int, count: Int) -> Bool {
+  require 0 <= count <= b < rects.size
+
+  every a in 0..count {
+    if rects[a].overlaps(rects[b]) { pairs.has((a, b)) }
+  }
+}
+
+// Returns the indexes of each two rectangles that overlap, with the lower index first.
+pub fn overlapping_pairs(rects: [Rect]) -> List<(Int, Int)> {
+  claim every b in 0..rects.size {
+    every a in 0..b {
+      if rects[a].overlaps(rects[b]) { result.has((a, b)) }
+    }
+  }
+
+  claim every (a, b) in result { 0 <= a < b < rects.size and rects[a].overlaps(rects[b]) }
+
+  var pairs = List<(Int, Int)>()
+  for second in 0..rects.size {
+    invariant every b in 0..second { lists_overlaps(pairs, rects, b, b) }
+
+    for first in 0..second {
+      invariant every b in 0..second { lists_overlaps(pairs, rects, b, b) }
+      invariant lists_overlaps(pairs, rects, second, first)
+
+      if rects[first].overlaps(rects[second]) { pairs.push((first, second)) }
+    }
+  }
+
+  pairs
+}
