@@ -1,0 +1,101 @@
+import ./helpers { bench }
+import ./setup { TrackerError }
+
+type Percent = Int where -100 <= it <= 100
+type Pixels = Int where 1 <= it <= 1000
+type Hundredths = Int where 0 <= it <= 300
+
+const centered = Rect { left: 900, top: 500, right: 1100, bottom: 700 }
+const at_edge = Rect { left: 1800, top: 500, right: 2000, bottom: 700 }
+
+expect region_around(bench, at_edge) == at_edge
+
+test "a degree of error takes more pixels at the edge of the screen" {
+  setup = Setup { ..bench, error_degrees: 1 }
+
+  // 2000 tan(atan(0.05) + 1°) is 135.03, and 2000 tan(atan(0.5) + 1°) is 1044.02.
+  expect region_around(setup, centered) == Rect { left: 864, top: 464, right: 1136, bottom: 736 }
+  expect region_around(setup, at_edge).right == 2045
+}
+
+test "a sideways shift moves every report as far, unless the tracker follows the head" {
+  setup = Setup { ..bench, sideways_cm: 1 }
+  expect region_around(setup, at_edge) == Rect { left: 1760, top: 460, right: 2040, bottom: 740 }
+  expect reported_from(setup, at_edge, Head { right: 1.0 }).left == 1760
+  expect region_around(Setup { ..setup, follows_head: true }, at_edge) == at_edge
+}
+
+test "leaning in pushes reports outward, and leaning back pulls them in" {
+  // These are 50 / 60 and 50 / 40 of the way from the center.
+  region = region_around(Setup { ..bench, lean_cm: 10 }, at_edge)
+  expect region == Rect { left: 1666, top: 475, right: 2250, bottom: 725 }
+}
+
+test "a look that grazes the screen has a margin without end" {
+  setup = Setup { ..bench, width_cm: 1000, distance_cm: 20, error_degrees: 10 }
+  expect region_around(setup, at_edge).right == far_away
+}
+
+// A plain model of one report on the bench's screen. It follows a single line from the eye, which
+// is off by the tracker's whole error, in the direction `turn`.
+fn traced(setup: Setup, pixel: (F64, F64), head: Head, turn: F64) -> (F64, F64) {
+  depth = 50.0 + head.back
+  (x, y) = ((pixel.0 - 1000.0) / 40.0 - head.right, (pixel.1 - 600.0) / 40.0 - head.down)
+  (yaw, pitch) = (x.atan2(depth), y.atan2(x.hypot(depth)))
+  error = F64(setup.error_degrees).to_radians()
+  (off_x, off_y, off_z) = (error.sin() * turn.cos(), error.sin() * turn.sin(), error.cos())
+
+  line_y = off_y * pitch.cos() + off_z * pitch.sin()
+  level = off_z * pitch.cos() - off_y * pitch.sin()
+  line_x = off_x * yaw.cos() + level * yaw.sin()
+  line_z = level * yaw.cos() - off_x * yaw.sin()
+
+  eye = if setup.follows_head { head } else { Head {} }
+  length = (50.0 + eye.back) / line_z
+  (1000.0 + 40.0 * (eye.right + line_x * length), 600.0 + 40.0 * (eye.down + line_y * length))
+}
+
+data Scene { error: Hundredths, follows_head: Bool, at: (Pixels, Pixels), size: (Pixels, Pixels) }
+
+fn Scene.setup(self) -> Setup {
+  error_degrees = TrackerError.units(@error)
+  Setup { ..bench, error_degrees, sideways_cm: 10, lean_cm: 10, follows_head: @follows_head }
+}
+
+fn Scene.body(self) -> Rect {
+  Rect { left: @at.0, top: @at.1, right: @at.0 + @size.0, bottom: @at.1 + @size.1 }
+}
+
+fn reports_of_corners(scene: Scene, head: Head) -> List<(F64, F64)> {
+  (setup, body) = (scene.setup(), scene.body())
+  var reports = List<(F64, F64)>()
+  for x in [body.left, body.right] {
+    for y in [body.top, body.bottom] {
+      for turn in 0..360 by 3 {
+        reports.push(traced(setup, (F64(x), F64(y)), head, F64(turn).to_radians()))
+      }
+    }
+  }
+
+  reports
+}
+
+test "no report falls outside the region" (scene: Scene, at: (Percent, Percent, Percent)) {
+  region = region_around(scene.setup(), scene.body())
+  head = Head { right: F64(at.0) / 10.0, down: F64(at.1) / 10.0, back: F64(at.2) / 10.0 }
+  for (x, y) in reports_of_corners(scene, head) {
+    expect F64(region.left) - 1e-5 <= x <= F64(region.right) + 1e-5
+    expect F64(region.top) - 1e-5 <= y <= F64(region.bottom) + 1e-5
+  }
+}
+
+test "some report comes near each edge of the region" (scene: Scene) {
+  region = region_around(scene.setup(), scene.body())
+  reports = extreme_heads(scene.setup()).flat_map(head => reports_of_corners(scene, head))
+
+  // One pixel is for rounding outward, and the rest for the directions that aren't tried.
+  expect reports.any(((x, _)) => x < F64(region.left) + 1.2)
+  expect reports.any(((x, _)) => x > F64(region.right) - 1.2)
+  expect reports.any(((_, y)) => y < F64(region.top) + 1.2)
+  expect reports.any(((_, y)) => y > F64(region.bottom) - 1.2)
+}
