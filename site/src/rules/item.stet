@@ -1,0 +1,69 @@
+// The words and boxes that a participant looks at, and the pixels that each one takes up.
+import unicode
+import ./pixels { Rect }
+import ./setup { Point, Setup }
+import ./sight
+
+// Every item is tried in every position at each move of the pointer, so the work grows quickly.
+pub const max_items = 24
+
+pub type ItemId = Int where 1 <= it <= max_items
+pub type Name = Text where not it.is_blank() and it.char_count() <= 40, "Enter 1 to 40 characters."
+pub type Span = Decimal(2) where 0.1 <= it <= 60, "Enter 0.1 to 60 degrees."
+pub type PixelSpan = Int where 1 <= it <= 16_000, "Enter a whole number from 1 to 16000."
+
+// Degrees clockwise from the top of a ring.
+pub type Direction = Decimal(1) where 0 <= it < 360, "Enter 0 to 359.9 degrees."
+
+// A length keeps its value in its own unit wherever the item goes, and so changes in the other.
+pub type Length = degrees(Span) | pixels(PixelSpan)
+
+// A word is set in a fixed-width font, where a letter is half as wide as its line is high.
+pub type Shape = box(width: Length, height: Length) | word(height: Length)
+
+pub data Place { ring: Size, direction: Direction }
+pub data Item { key id: ItemId, name: Name, shape: Shape, place: Place }
+
+pub const usual_box = Shape.box(:degrees(4), :degrees(4))
+pub const usual_word = Shape.word(:degrees(1.5))
+
+// Returns the pixels that the shape takes up when it's centered on a point. A word's width depends
+// on its `text`.
+pub fn Shape.body_at(self, setup: Setup, center: Point, text: Str) -> Rect {
+  (width, height) = match self {
+    :box(across, down) => (across.in_pixels(setup, center).0, down.in_pixels(setup, center).1)
+    :word(line) => word_size(setup, center, text, line)
+  }
+
+  (x, y) = setup.pixel_at(center)
+  (left, top) = (nearest_pixel(x - F64(width) / 2.0), nearest_pixel(y - F64(height) / 2.0))
+  Rect { left, top, right: left + max(width, 1), bottom: top + max(height, 1) }
+}
+
+// A wide character, as in Chinese, counts as two letters.
+fn word_size(setup: Setup, center: Point, text: Str, line: Length) -> (Int, Int) {
+  height = line.in_pixels(setup, center).1
+  ((unicode.display_width(text) * height).ceil_div(2), height)
+}
+
+// Returns the pixels that this length takes if it runs across the screen, and if it runs down.
+fn Length.in_pixels(self, setup: Setup, center: Point) -> (Int, Int) {
+  match self {
+    :pixels(count) => (count, count)
+    :degrees(span) => {
+      (across, down) = sight.size_in_pixels(setup, center, F64(span), F64(span))
+      (nearest_pixel(across), nearest_pixel(down))
+    }
+  }
+}
+
+// An odd size puts an edge just halfway between two pixels. The first rounding makes all such edges
+// go the same way, so that items on one line stay level.
+fn nearest_pixel(value: F64) -> Int {
+  value.round_to(4).round_half_ceiling().to_int() else panic("a place on a ring is finite")
+}
+
+pub fn direction_near(degrees: F64) -> Direction {
+  tenths = (degrees * 10.0).round().to_int() else panic("a direction is finite")
+  Direction.units(tenths.floor_mod(3600))
+}
