@@ -1,3 +1,5 @@
+import ./design { Design }
+import ./item { Direction, Place, usual_box, usual_word }
 import ./setup { Setup }
 
 // This has 40 pixels to a centimeter and no error, so answers are easy to work out by hand.
@@ -10,4 +12,23 @@ pub const bench = Setup {
   error_degrees: 0,
   sideways_cm: 0,
   lean_cm: 0,
+}
+
+// An item's ring, its direction, and whether it's a word.
+pub data Sketch { is_outer: Bool, direction: Direction, is_word: Bool }
+
+// Builds a design with two rings from generated values.
+pub fn sketched(setup: Setup, sketches: [Sketch]) -> Design {
+  var design = Design(setup, 6)
+  design.add_ring(12)
+  for index, sketch in sketches {
+    shape = if sketch.is_word { usual_word } else { usual_box }
+    id = design.add("item {index}", shape, 0) else break
+    design.move(id, Place {
+      ring: if sketch.is_outer { 1 } else { 0 },
+      direction: sketch.direction,
+    })
+  }
+
+  design
 }

@@ -1,0 +1,51 @@
+import ./helpers { Sketch, bench, sketched }
+import ./item { usual_box }
+
+fn with_boxes(count: Int) -> Design {
+  var design = Design(bench, 8)
+  for _ in 0..count { _ = design.add("box", usual_box, 0) }
+
+  design
+}
+
+fn directions(design: Design) -> List<F64> { design.items.map(item => F64(item.place.direction)) }
+
+test "a new item goes in the widest gap" {
+  expect directions(with_boxes(5)) == [0.0, 180.0, 90.0, 270.0, 45.0]
+}
+
+test "spacing a ring keeps its first item and its order" {
+  var design = with_boxes(3)
+  design.move(1, Place { ring: 0, direction: 30 })
+  design.space_evenly(0)
+  expect directions(design) == [30.0, 270.0, 150.0]
+}
+
+test "a full design takes another item once one is removed" {
+  var design = with_boxes(24)
+  expect design.add("more", usual_box, 0) is none
+  design.remove(7)
+  expect design.add("more", usual_box, 0) == 7
+}
+
+test "only an empty ring can be removed, and the items stay where they are" {
+  var design = Design(bench, 5)
+  design.remove_ring(0)
+  design.add_ring(45)
+  _ = design.add("box", usual_box, 1)
+  design.remove_ring(1)
+  expect design.rings.size == 2
+  design.remove_ring(0)
+  expect design.rings.size == 1 and design.point_of(design.items[0].place).y.is_near(-50.0, 1e-9)
+}
+
+test "a design reads back as it was saved" (setup: Setup, sketches: List<Sketch>) {
+  design = sketched(setup, sketches)
+  expect json.try_decode<Design>(json.encode(design)) == design
+}
+
+test "a saved design that breaks a rule isn't read" {
+  saved = json.encode(with_boxes(2))
+  (good, bad) = each((`"ring":0`, `"ring":1`), (`"id":2`, `"id":1`), (`[8.0]`, `[80.0]`))
+  expect saved.contains(good) and json.try_decode<Design>(saved.replace(good, bad)) is none
+}
