@@ -21,6 +21,7 @@ pub type Design {
 }
   claim 1 <= @rings.size <= max_rings
   claim every item in @items { item.place.ring < @rings.size }
+  // allow(slow-guard): There are only a few ids, so a long list soon repeats one.
   claim every b in 0..@items.size {
     every a in 0..b { @items[a].id != @items[b].id }
   }

@@ -1,0 +1,78 @@
+// Rotating the items through the positions, to balance trials. The positions are the places where
+// the items were put, in order of ring and then clockwise from the top.
+import ./design { Design }
+import ./item { Item }
+
+// Returns the full set of rotations. Each lists its items by position, and the first is the design
+// as it was drawn. From one to the next, every item moves on by a position, from ring to ring too.
+pub fn rotations(design: Design) -> List<List<Item>> {
+  spec count = design.items.size
+  claim result.size == count and every rotation in result { rotation.size == count }
+
+  // Each item takes each position exactly once.
+  claim every item in design.items {
+    every position in 0..count { times_at(result, item.id, position) == 1 }
+  }
+
+  // A position is the same place in every rotation, and no rotation shows an item twice.
+  claim every rotation in result {
+    every b in 0..count {
+      rotation[b].place == result[0][b].place
+        and every a in 0..b { rotation[a].id != rotation[b].id }
+    }
+  }
+
+  first = by_position(design)
+  all = List.filled_by(first.size, steps => moved_on(first, steps))
+  prove every home in 0..count {
+    every position in 0..count { times_at(all, first[home].id, position) == 1 }
+  } by {
+    arrives_once(first, all, home, position)
+  }
+
+  all
+}
+
+spec fn times_at(all: [List<Item>], id: Int, position: Int) -> Int {
+  all.count(rotation => rotation.get(position)?.id == id)
+}
+
+// Only one number of steps takes the item that starts at `home` to `position`.
+proof fn arrives_once(first: [Item], all: [List<Item>], home: Int, position: Int) {
+  require 0 <= home < first.size, 0 <= position < first.size, all.size == first.size
+  require every b in 0..first.size {
+    every a in 0..b { first[a].id != first[b].id }
+  }
+
+  require every steps in 0..all.size { all[steps] == moved_on(first, steps) }
+  claim times_at(all, first[home].id, position) == 1
+
+  steps = steps_back(position, home, first.size)
+  count_differs_at(all, steps, rotation => rotation.get(position)?.id == first[home].id, _ => false)
+}
+
+fn by_position(design: Design) -> List<Item> {
+  claim is_permutation(result, design.items)
+  claim every b in 0..result.size {
+    every a in 0..b { result[a].id != result[b].id }
+  }
+
+  design.items.sorted_by(item => (item.place.ring, item.place.direction))
+}
+
+fn moved_on(first: [Item], steps: Int) -> List<Item> {
+  require 0 <= steps < first.size
+  claim result.size == first.size
+  claim every at in 0..first.size {
+    result[at] == Item { ..first[steps_back(at, steps, first.size)], place: first[at].place }
+  }
+
+  List.filled_by(first.size, at => Item {
+    ..first[steps_back(at, steps, first.size)],
+    place: first[at].place,
+  })
+}
+
+fn steps_back(position: Size, steps: Size, count: Size) -> Int {
+  if steps <= position { position - steps } else { position - steps + count }
+}
