@@ -51,5 +51,3 @@ pub fn Setup.has_square_pixels(self) -> Bool {
   (across, down) = @pixels_per_cm()
   (across / down).is_near(1.0, 0.03)
 }
-
-pub fn Setup.with_head_still(self) -> Setup { Setup { ..self, sideways_cm: 0, lean_cm: 0 } }

@@ -1,0 +1,55 @@
+import ./helpers { Sketch, bench, sketched }
+import ./design { Radius, Start }
+import ./item { usual_box }
+
+// The box's lower edge is 1° above the top of the cross, which is 35 pixels.
+fn box_above_cross(setup: Setup) -> Layout {
+  var design = Design(setup, 3)
+  _ = design.add("box", :box(:degrees(3.5), :degrees(3.5)), 0)
+  layouts(design)[0]
+}
+
+fn causes(layout: Layout) -> List<Cause> {
+  layout.overlaps.map(((a, b)) => cause(layout.targets[a], layout.targets[b]))
+}
+
+test "a gap has to hold the margins on both sides of it" {
+  expect causes(box_above_cross(Setup { ..bench, error_degrees: 0.45 })).is_empty()
+  expect causes(box_above_cross(Setup { ..bench, error_degrees: 0.55 })) == [:tracker_error]
+  shifting = Setup { ..bench, error_degrees: 0.45, sideways_cm: 0.1 }
+  expect causes(box_above_cross(shifting)) == [:head_shift]
+}
+
+test "a long word is clear above the cross, but covers it from the side" {
+  var design = Design(bench, 4)
+  _ = design.add("hippopotamus", :word(:degrees(1.5)), 0)
+  for _ in 0..3 { _ = design.add("ox", :word(:degrees(1.5)), 0) }
+
+  all = layouts(design)
+  expect all.map(layout => layout.is_clear(bench)) == [true, false, true, false]
+  expect all[1].overlaps == [(0, 2)] and causes(all[1]) == [:collision]
+  expect all[1].label(2) == "hippopotamus" and all[1].label(1) == "ox #4"
+}
+
+test "an item is cut off at the top of a ring that fits at the side" {
+  var design = Design(bench, 16)
+  for _ in 0..3 { _ = design.add("box", usual_box, 0) }
+
+  expect layouts(design)[0].cut_off(bench) == [1, 3]
+}
+
+test "any design can be laid out" (
+  setup: Setup,
+  start: Start,
+  radius: Radius,
+  shape: Shape,
+  sketch: Sketch,
+) {
+  var design = sketched(setup, [sketch])
+  design.start = start
+  design.set_radius(0, radius)
+  _ = design.add("any", shape, 0)
+  for layout in layouts(design) {
+    expect layout.targets.all(target => target.region.covers(target.still))
+  }
+}
