@@ -8,6 +8,8 @@ pub fn Rect.width(self) -> Int { @right - @left }
 
 pub fn Rect.height(self) -> Int { @bottom - @top }
 
+pub fn Rect.center(self) -> (F64, F64) { (F64(@left + @right) / 2.0, F64(@top + @bottom) / 2.0) }
+
 pub fn Rect.has(self, x: Int, y: Int) -> Bool { @left <= x < @right and @top <= y < @bottom }
 
 pub fn Rect.covers(self, other: Rect) -> Bool {

@@ -1,0 +1,129 @@
+// The participant's screen, drawn to scale. Its coordinates are that screen's pixels.
+import ../editor
+import ../rules/design { Design }
+import ../rules/item { Item }
+import ../rules/layout { Target }
+import ../rules/pixels { Rect }
+import ../rules/setup { Point, Setup }
+import ../rules/sight
+import ./shapes { Area, Overlaps, tint_count }
+
+live setup = editor.design.setup
+
+// Labels are sized by the screen, so that they look the same at any resolution.
+live label_size = max(F64(@setup.width_px) / 64.0, F64(@setup.height_px) / 36.0)
+
+pub view Stage() {
+  <div class="monitor" style.--ratio={F64(@setup.width_px) / F64(@setup.height_px)}>
+    <svg
+      id="stage"
+      viewBox="0 0 {@setup.width_px} {@setup.height_px}"
+      font-size={@label_size}
+      role="group"
+      aria-label="The participant's screen"
+    >
+      <Grid/>
+      for position, target in editor.shown.targets key position {
+        <Area class="region" area={target.region}/>
+        <Area class="still" area={target.still}/>
+      }
+      for index, radius in editor.design.rings key index {
+        <polygon class="ring" points={ring_outline(editor.design, F64(radius))}/>
+      }
+      for position, target in editor.shown.targets key target.item?.id else 0 {
+        if target.item is some(item) {
+          <Stimulus item={item} body={target.body}/>
+        } else {
+          <Cross target={target}/>
+        }
+      }
+      <Overlaps layout={editor.shown}/>
+      for position, target in editor.shown.targets key position {
+        if target.item is not none { <PositionNumber position={position} body={target.body}/> }
+      }
+    </svg>
+  </div>
+}
+
+// The lines are a fixed number of degrees apart, so they spread out toward the screen's edges.
+view Grid() {
+  step = grid_step(@setup)
+
+  <g class="grid" aria-hidden="true">
+    for count in -8..=8 {
+      length = F64(@setup.distance_cm) * F64(count * step).to_radians().tan()
+      (x, y) = @setup.pixel_at(Point { x: length, y: -length })
+      <line x1={x} y1="0" x2={x} y2={@setup.height_px}/>
+      <line x1="0" y1={y} x2={@setup.width_px} y2={y}/>
+      if 3.0 * @label_size < x < F64(@setup.width_px) - 3.0 * @label_size {
+        <text x={x} y={F64(@setup.height_px) - @label_size}>"{count * step}°"</text>
+      }
+      if 2.0 * @label_size < y < F64(@setup.height_px) - 2.0 * @label_size {
+        <text x={1.5 * @label_size} y={y}>"{count * step}°"</text>
+      }
+    }
+  </g>
+}
+
+fn grid_step(equipment: Setup) -> Int {
+  (across, down) = sight.size_in_degrees(equipment, equipment.screen())
+  widest = max(across, down)
+  if widest > 70.0 { 10 } else if widest > 25.0 { 5 } else if widest > 10.0 { 2 } else { 1 }
+}
+
+fn ring_outline(design: Design, radius: F64) -> Text {
+  corners = List.filled_by(120, step => {
+    point = sight.point_on_ring(design.setup, design.start_point(), radius, 3.0 * F64(step))
+    (x, y) = design.setup.pixel_at(point)
+    "{x.to_fixed(1)},{y.to_fixed(1)}"
+  })
+
+  corners.join(" ")
+}
+
+view Cross(target: Target) {
+  body = target.body
+  (x, y) = body.center()
+
+  <g class="cross">
+    <line x1={body.left} y1={y} x2={body.right} y2={y}/>
+    <line x1={x} y1={body.top} x2={x} y2={body.bottom}/>
+  </g>
+}
+
+view Stimulus(item: Item, body: Rect) {
+  (x, y) = body.center()
+  (width, height) = (F64(body.width()), F64(body.height()))
+
+  <g class="stimulus tint-{item.id % tint_count}">
+    <Area class="body" class.word={item.shape is :word(_)} area={body}/>
+    match item.shape {
+      :word(_) => <text class="word" x={x} y={y} font-size={height / 1.2} textLength={width}>
+        {item.name}
+      </text>
+      :box(_, _) => {
+        fitting = 1.6 * width / F64(item.name.char_count())
+        <text class="caption" x={x} y={y} font-size={min(1.1 * @label_size, min(fitting, height))}>
+          {item.name}
+        </text>
+      }
+    }
+  </g>
+}
+
+view PositionNumber(position: Int, body: Rect) {
+  (x, y) = (F64(body.left) - 0.3 * @label_size, F64(body.top) - 0.3 * @label_size)
+
+  <g class="position" transform="translate({x} {y})">
+    <circle r={0.7 * @label_size}/>
+    <text>"{position}"</text>
+  </g>
+}
+
+pub view Legend() {
+  <ul class="legend">
+    <li><span class="key-still"></span>"Tracker error"</li>
+    <li><span class="key-region"></span>"With head shift"</li>
+    <li><span class="key-overlap"></span>"Could be either"</li>
+  </ul>
+}
