@@ -56,3 +56,16 @@ main {
   scrollbar-gutter: stable;
   background: var(--desk);
 }
+
+.panel { overflow-y: auto }
+.panel.setup { grid-area: setup; border-right: 1px solid var(--border) }
+.panel section { display: grid; grid-template-columns: minmax(0, 1fr); gap: 0.6rem; padding: 0.8rem 1rem }
+.panel section + section { border-top: 1px solid var(--border) }
+.panel h2 { display: flex; align-items: center; gap: 0.45rem; margin: 0; font-size: 0.9rem }
+.panel h2 > svg { color: var(--primary-text) }
+.panel h2 small { margin-left: auto; font-weight: 400 }
+.panel label { min-width: 0; font-size: 0.8rem }
+.panel .input input { width: 100%; min-width: 0; font-variant-numeric: tabular-nums }
+.panel .input:has(:invalid) { border-color: var(--clash); outline-color: var(--clash) }
+.panel p { margin: 0; font-size: 0.8rem }
+.pair { display: grid; grid-template-columns: 1fr 1fr; align-items: end; gap: 0.6rem }

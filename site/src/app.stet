@@ -1,5 +1,6 @@
 import icons { Icon }
 import ./views/filmstrip { Filmstrip }
+import ./views/setup_panel { SetupPanel }
 import ./views/stage { Legend, Stage }
 
 view Page() {
@@ -7,6 +8,7 @@ view Page() {
     <header class="top">
       <h1><Icon name={icons.scan_eye}/>"Eye Tracking Screen Layout"</h1>
     </header>
+    <SetupPanel/>
     <main>
       <Stage/>
       <Legend/>
