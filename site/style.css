@@ -69,3 +69,26 @@ main {
 .panel .input:has(:invalid) { border-color: var(--clash); outline-color: var(--clash) }
 .panel p { margin: 0; font-size: 0.8rem }
 .pair { display: grid; grid-template-columns: 1fr 1fr; align-items: end; gap: 0.6rem }
+
+.panel.items { grid-area: items; display: flex; flex-direction: column; border-left: 1px solid var(--border); outline: none }
+
+/* The inspector stays in sight however many rings there are above it. */
+.inspector { position: sticky; bottom: 0; margin-top: auto; background: var(--background); box-shadow: 0 -8px 16px -12px #0006 }
+
+.chips { display: flex; flex-wrap: wrap; gap: 0.3rem }
+
+.item-chip {
+  display: flex;
+  align-items: center;
+  gap: 0.35rem;
+  width: auto;
+  padding: 0.2rem 0.6rem;
+  border: 1px solid var(--border);
+  border-radius: 1rem;
+  font-size: 0.8rem;
+  overflow-wrap: anywhere;
+}
+
+.item-chip[aria-pressed="true"] { border-color: var(--tint); box-shadow: 0 0 0 1px var(--tint) }
+.swatch { flex: none; width: 0.7rem; height: 0.7rem; border: 2px solid var(--tint); background: var(--tint) }
+.swatch.word { height: 0.5rem; background: none }

@@ -1,5 +1,6 @@
 import icons { Icon }
 import ./views/filmstrip { Filmstrip }
+import ./views/rings_panel { RingsPanel }
 import ./views/setup_panel { SetupPanel }
 import ./views/stage { Legend, Stage }
 
@@ -14,5 +15,6 @@ view Page() {
       <Legend/>
       <Filmstrip/>
     </main>
+    <RingsPanel/>
   </div>
 }

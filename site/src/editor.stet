@@ -2,14 +2,17 @@
 import storage
 import ./rules/design { Design }
 import ./rules/examples { Example }
+import ./rules/item { Item, Name, Place, Shape }
 import ./rules/layout
 import ./rules/setup { Setup }
 
 var chosen_rotation = 0
+var selected_id: Int? = none
 
 live saved = storage.slot("design", Example.pictures_and_words.design(Setup {}))
 
 pub live design = @saved.value
+pub live selected = if @selected_id is some(id) { @design.find(id) } else { none }
 pub live layouts = layout.layouts(@design)
 
 // There may be fewer rotations than when this one was chosen. With no items, there are none.
@@ -19,3 +22,25 @@ pub live shown = @layouts.get(@rotation) else layout.lay_out(@design, [])
 pub fn show_rotation(index: Int) { @chosen_rotation = index }
 
 pub fn change(make_change: pure fn(edit Design)) { @saved.change(make_change) }
+
+pub fn select(id: Int?) { @selected_id = id }
+
+pub fn add(name: Name, shape: Shape, ring: Size) {
+  before = @design.items.size
+  change(it => { _ = it.add(name, shape, ring) })
+  if @design.items.get(before) is some(added) { select(added.id) }
+  show_rotation(0)
+}
+
+pub fn update(changed: Item) { change(it => it.update(changed)) }
+
+// An item's place is the one that it has in the first rotation, so that's the one to show.
+pub fn move(id: Int, place: Place) {
+  change(it => it.move(id, place))
+  show_rotation(0)
+}
+
+pub fn remove(id: Int) {
+  change(it => it.remove(id))
+  select(none)
+}

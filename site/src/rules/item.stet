@@ -17,6 +17,7 @@ pub type Direction = Decimal(1) where 0 <= it < 360, "Enter 0 to 359.9 degrees."
 
 // A length keeps its value in its own unit wherever the item goes, and so changes in the other.
 pub type Length = degrees(Span) | pixels(PixelSpan)
+pub type Unit = degrees | pixels
 
 // A word is set in a fixed-width font, where a letter is half as wide as its line is high.
 pub type Shape = box(width: Length, height: Length) | word(height: Length)
@@ -61,6 +62,27 @@ fn Length.in_pixels(self, setup: Setup, center: Point) -> (Int, Int) {
 // go the same way, so that items on one line stay level.
 fn nearest_pixel(value: F64) -> Int {
   value.round_to(4).round_half_ceiling().to_int() else panic("a place on a ring is finite")
+}
+
+pub fn Shape.unit(self) -> Unit {
+  if self is :box(_, :degrees(_)) | :word(:degrees(_)) { :degrees } else { :pixels }
+}
+
+// Returns this kind of shape in `unit`, at the allowed size that's nearest to that of `body`.
+pub fn Shape.in_unit(self, unit: Unit, setup: Setup, body: Rect) -> Shape {
+  (across, down) = sight.size_in_degrees(setup, body)
+  height = length_in(unit, down, body.height())
+  match self {
+    :box(_, _) => :box(length_in(unit, across, body.width()), height)
+    :word(_) => :word(height)
+  }
+}
+
+fn length_in(unit: Unit, degrees: F64, pixel_count: Int) -> Length {
+  match unit {
+    :degrees => :degrees(Span.units((degrees * 100.0).round().to_int_clamped(10, 6000)))
+    :pixels => :pixels(pixel_count.clamp(1, 16_000))
+  }
 }
 
 pub fn direction_near(degrees: F64) -> Direction {

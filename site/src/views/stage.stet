@@ -95,7 +95,7 @@ view Stimulus(item: Item, body: Rect) {
   (x, y) = body.center()
   (width, height) = (F64(body.width()), F64(body.height()))
 
-  <g class="stimulus tint-{item.id % tint_count}">
+  <g class="stimulus tint-{item.id % tint_count}" data-item="{item.id}">
     <Area class="body" class.word={item.shape is :word(_)} area={body}/>
     match item.shape {
       :word(_) => <text class="word" x={x} y={y} font-size={height / 1.2} textLength={width}>

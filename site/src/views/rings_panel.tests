@@ -1,0 +1,74 @@
+import test_tabs { css, in_row, open_tab }
+import ../page_helpers { enter, open_bench, rect_of }
+
+with test_tabs
+
+const seventh_body = ".stimulus[data-item='7'] .body"
+
+test "a new box is named, sized and placed" {
+  tab = open_bench()
+  tab.click("Add a box")
+  expect tab.is_focused("Name")
+  enter(tab, "Name", "kettle")
+  enter(tab, "Radius °", "20")
+  enter(tab, "Clockwise from top °", "90")
+  enter(tab, "Height °", "2")
+
+  // Its center is 2000 tan(20°) = 728 pixels to the right. There, 4° across is 139.7 / cos²(20°)
+  // pixels, and 2° down is 69.8 / cos(20°).
+  expect rect_of(tab, seventh_body) == "1649 563 158 74"
+  expect tab.texts(css(".stimulus[data-item='7'] text")) == ["kettle"]
+}
+
+test "a box that's changed to pixels keeps them wherever it goes" {
+  tab = open_bench()
+  tab.click("Add a box")
+  enter(tab, "Radius °", "20")
+  enter(tab, "Clockwise from top °", "90")
+  tab.type("Keeps its size in", "pixels")
+  expect tab.value("Width px") == "158" and tab.value("Height px") == "149"
+
+  // This brings the box to the screen's center.
+  enter(tab, "Right of center °", "-20")
+  expect rect_of(tab, seventh_body) == "921 526 158 149"
+  tab.type("Keeps its size in", "degrees")
+  expect tab.value("Width °") == "4.52" and tab.value("Height °") == "4.27"
+}
+
+test "the starting point goes up when it's told to" {
+  tab = open_bench()
+  enter(tab, "Above center °", "10")
+  expect rect_of(tab, "#stage .region:nth-of-type(1)") == "991 238 18 18"
+}
+
+test "a name that's left half typed goes to its own item, and a blank one is turned down" {
+  tab = open_tab("/")
+  tab.click("Edit candy")
+  tab.type("Name", "cane")
+  tab.click("Edit pear")
+  enter(tab, "Name", "  ")
+  expect tab.texts(css(".item-chip")) == ["candle", "cane", "pear", "sandal", "lamp", "candlestick"]
+}
+
+test "a ring can be removed only while it's empty" {
+  tab = open_tab("/")
+  tab.click("Add a ring")
+  expect tab.value(in_row("Ring 2", "Radius °")) == "11.5"
+  tab.click("Edit lamp")
+  tab.type("In rotation 1, on", "ring 2")
+  expect tab.texts(css(".items h2 small")) == ["5 items", "1 item"]
+  expect not tab.is_visible("Remove ring")
+  tab.click("Remove")
+  tab.click("Remove ring")
+  tab.click("Space evenly")
+  tab.click("Edit candy")
+  expect tab.value("Clockwise from top °") == "102.0"
+}
+
+test "a full layout says so" {
+  tab = open_tab("/")
+  for _ in 6..24 { tab.click("Add a word") }
+
+  expect tab.is_disabled("Add a box") and tab.is_visible("A layout holds up to 24 items.")
+  expect tab.count(css(".filmstrip button")) == 24
+}
