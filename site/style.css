@@ -42,6 +42,8 @@
   border-bottom: 1px solid var(--border);
 }
 
+.toolbar { display: flex; flex-wrap: wrap; align-items: center; gap: 0.15rem }
+
 h1 { display: flex; align-items: center; gap: 0.5rem; margin: 0; font-size: 1.05rem }
 h1 svg { width: 1.5rem; height: 1.5rem; color: var(--primary-text) }
 

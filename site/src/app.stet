@@ -1,20 +1,33 @@
 import icons { Icon }
+import widgets/toasts
+import widgets/tooltips
+import ./editor
+import ./keys
 import ./views/filmstrip { Filmstrip }
 import ./views/rings_panel { RingsPanel }
 import ./views/setup_panel { SetupPanel }
 import ./views/stage { Legend, Stage }
+import ./views/toolbar { Toolbar }
 
 view Page() {
-  <div class="app">
+  <div class="app" on.keydown={keys.press(event)}>
     <header class="top">
       <h1><Icon name={icons.scan_eye}/>"Eye Tracking Screen Layout"</h1>
+      <Toolbar/>
     </header>
     <SetupPanel/>
     <main>
+      if editor.is_unreadable {
+        <p class="alert warning">
+          "The layout in this browser couldn't be read, so this is an example."
+        </p>
+      }
       <Stage/>
       <Legend/>
       <Filmstrip/>
     </main>
     <RingsPanel/>
+    <toasts.ToastList/>
+    <tooltips.Tooltips/>
   </div>
 }

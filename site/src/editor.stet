@@ -1,5 +1,6 @@
 // The design that's open, and all that follows from it. It's saved in the browser at each change.
 import storage
+import extra/undo { History }
 import ./rules/design { Design }
 import ./rules/examples { Example }
 import ./rules/item { Item, Name, Place, Shape }
@@ -8,8 +9,18 @@ import ./rules/setup { Setup }
 
 var chosen_rotation = 0
 var selected_id: Int? = none
+var history = History<Design>.new()
 
-live saved = storage.slot("design", Example.pictures_and_words.design(Setup {}))
+// Undo starts over after a change from another tab, or it would erase that tab's work.
+live saved = storage.slot(
+  "design",
+  Example.pictures_and_words.design(Setup {}),
+  on.outside_change: @history.clear(),
+)
+
+pub live is_unreadable = @saved.is_unreadable
+pub live can_undo = @history.can_undo()
+pub live can_redo = @history.can_redo()
 
 pub live design = @saved.value
 pub live selected = if @selected_id is some(id) { @design.find(id) } else { none }
@@ -21,7 +32,32 @@ pub live shown = @layouts.get(@rotation) else layout.lay_out(@design, [])
 
 pub fn show_rotation(index: Int) { @chosen_rotation = index }
 
-pub fn change(make_change: pure fn(edit Design)) { @saved.change(make_change) }
+// Makes a change as one step for Undo.
+pub fn change(make_change: pure fn(edit Design)) {
+  before = @saved.change(newest => {
+    unchanged = newest
+    make_change(edit newest)
+    unchanged
+  })
+
+  if before != @saved.value { @history.record(before) }
+}
+
+pub fn undo() {
+  var restored = copy @saved.value
+  if @history.undo(edit restored) { @saved.set(restored) }
+}
+
+pub fn redo() {
+  var restored = copy @saved.value
+  if @history.redo(edit restored) { @saved.set(restored) }
+}
+
+pub fn open(other: Design) {
+  change(it => it = other)
+  select(none)
+  show_rotation(0)
+}
 
 pub fn select(id: Int?) { @selected_id = id }
 

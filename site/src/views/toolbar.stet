@@ -1,0 +1,72 @@
+// The buttons that act on the whole design.
+import browser
+import icons { Icon }
+import json
+import uploads
+import widgets/menus
+import widgets/toasts
+import ../editor
+import ../rules/design { Design }
+import ../rules/examples { Example }
+
+// A layout takes a few kilobytes. This keeps a recording that's chosen by mistake from being read.
+const max_file_bytes = 1_000_000
+
+pub view Toolbar() {
+  <div class="toolbar">
+    <button
+      class="ghost icon"
+      aria-label="Undo"
+      data-tip="Undo"
+      disabled={not editor.can_undo}
+      on.click={editor.undo()}
+    >
+      <Icon name={icons.undo_2}/>
+    </button>
+    <button
+      class="ghost icon"
+      aria-label="Redo"
+      data-tip="Redo"
+      disabled={not editor.can_redo}
+      on.click={editor.redo()}
+    >
+      <Icon name={icons.redo_2}/>
+    </button>
+    <menus.Menu class="ghost">
+      view label() { "New" <Icon name={icons.chevron_down}/> }
+      for example in Example.all {
+        <menus.MenuItem on.click={editor.open(example.design(editor.design.setup))}>
+          {example.label}
+        </menus.MenuItem>
+      }
+    </menus.Menu>
+    <uploads.FileButton
+      class="ghost"
+      accept=".json"
+      multiple={false}
+      data-tip="Open a layout file"
+      on.files={for file in value { open_file(file) }}
+    >
+      "Open"
+    </uploads.FileButton>
+    <button class="ghost" data-tip="Save this layout as a file" on.click={save_file()}>
+      "Save"
+    </button>
+  </div>
+}
+
+fn save_file() {
+  Files.download(File([json.encode(editor.design)], "layout.json"))
+}
+
+action open_file(file: File) {
+  restart if running
+
+  text = if Files.size(file) <= max_file_bytes { await Files.read_text(file) } else { none }
+  if json.try_decode<Design>(text else "") is some(design) {
+    editor.open(design)
+    toasts.show("Opened {Files.name(file)}.")
+  } else {
+    toasts.show("{Files.name(file)} isn't a layout that this page saved.", kind: :error)
+  }
+}

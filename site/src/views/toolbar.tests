@@ -1,0 +1,74 @@
+import test_tabs { css, open_blank_tab, open_tab }
+import ../page_helpers { enter }
+
+with test_tabs
+
+test "a new layout keeps the setup, and can be undone and redone" {
+  tab = open_tab("/")
+  enter(tab, "Viewing distance cm", "70.5")
+  tab.click("New")
+  tab.click("Visual world, four pictures")
+  expect tab.texts(css(".item-chip")) == ["target", "cohort", "rhyme", "unrelated"]
+  expect tab.value("Viewing distance cm") == "70.5"
+  tab.click("Undo")
+  expect tab.count(css(".item-chip")) == 6
+  tab.click("Redo")
+  tab.reload()
+  expect tab.count(css(".item-chip")) == 4
+}
+
+test "a change that does nothing leaves nothing to undo" {
+  tab = open_tab("/")
+  tab.click("Space evenly")
+  expect tab.is_disabled("Undo")
+}
+
+test "Delete removes the selected item, but not from inside a field" {
+  tab = open_tab("/")
+  tab.click("Edit pear")
+  tab.press_in("Radius °", "delete")
+  expect tab.is_visible("Edit pear")
+  tab.press_in("Edit pear", "delete")
+  tab.press("delete")
+  expect tab.count(css(".item-chip")) == 5
+  tab.press("ctrl+z")
+  expect tab.is_visible("Edit pear")
+}
+
+test "a saved file opens in another browser" {
+  tab = open_tab("/")
+  enter(tab, "Radius °", "9.5")
+  tab.click("Save")
+
+  other = open_tab("/", browser: "lab")
+  other.add_file("layout.json", "application/json", tab.downloads()[0].body)
+  other.type(css("input[type=file]"), "layout.json")
+  expect other.value("Radius °") == "9.5"
+}
+
+test "a file that isn't a layout changes nothing" {
+  tab = open_tab("/")
+  tab.add_file("notes.json", "application/json", `{"rings": []}`)
+  tab.type(css("input[type=file]"), "notes.json")
+  expect tab.is_visible("notes.json isn't a layout that this page saved.")
+  expect tab.is_disabled("Undo")
+}
+
+test "two tabs keep each other's changes, and Undo can't erase the other's" {
+  (first, second) = (open_tab("/"), open_tab("/"))
+  first.type("Radius °", "9.5")
+  enter(second, "Viewing distance cm", "70.5")
+  first.press("tab")
+  for tab in [first, second] {
+    expect tab.value("Radius °") == "9.5" and tab.value("Viewing distance cm") == "70.5"
+  }
+
+  expect second.is_disabled("Undo")
+}
+
+test "the page says when what it had saved can't be read" {
+  tab = open_blank_tab()
+  tab.store(:local, "design", "damaged")
+  tab.visit("/")
+  expect tab.is_visible("The layout in this browser couldn't be read, so this is an example.")
+}
