@@ -1,0 +1,51 @@
+import ./design { Radius }
+import ./helpers { Sketch, bench, sketched }
+import ./item { Place, usual_box }
+import ./setup { Setup }
+
+// The gap between the box and the cross is the radius, less 2° and 0.25°.
+fn lone_box(error: TrackerError, radius: Radius) -> Design {
+  var design = Design(Setup { ..bench, error_degrees: error }, radius)
+  _ = design.add("box", usual_box, 0)
+  design
+}
+
+test "the error that's tolerated is half of the narrowest gap" {
+  expect F64(try tolerated_error(lone_box(3, 4))).is_near(0.875, 0.02)
+  expect tolerated_error(lone_box(0, 2)) is none
+}
+
+test "a hundredth of a degree more is too much" (a: Sketch, b: Sketch, c: Sketch) {
+  var design = sketched(bench, [a, b, c])
+  if tolerated_error(design) is some(error) {
+    design.setup.error_degrees = error
+    expect layout.layouts(design).all(it => it.overlaps.is_empty())
+    design.setup.error_degrees = error + 0.01
+  }
+
+  expect layout.layouts(design).any(it => not it.overlaps.is_empty())
+}
+
+test "a ring grows to clear the cross, or shrinks to fit the screen" {
+  expect repaired(lone_box(1, 3)) == lone_box(1, 4.3)
+
+  // The screen's top edge is atan(15 / 50) = 16.7° up.
+  expect repaired(lone_box(1, 30)) == lone_box(1, 14.7)
+  expect repaired(lone_box(10, 3)) is none
+}
+
+test "items in one place are spread out" {
+  var design = lone_box(0.5, 8)
+  _ = design.add("twin", usual_box, 0)
+  spread = design
+  design.move(2, Place { ring: 0, direction: 0 })
+  expect repaired(design) == spread
+}
+
+test "a repair clears every rotation, and only moves things" (a: Sketch, b: Sketch, c: Sketch) {
+  design = sketched(Setup {}, [a, b, c])
+  mended = repaired(design) else return
+  expect layout.layouts(mended).all(it => it.is_clear(design.setup))
+  expect mended.setup == design.setup
+  expect mended.items.map(it => (it.name, it.shape)) == design.items.map(it => (it.name, it.shape))
+}
