@@ -9,6 +9,7 @@
   --screen: light-dark(#fdfdfb, #182023);
   --ink: light-dark(#1d2629, #e6edee);
   --margin: light-dark(#0d8793, #45c4cf);
+  --clear: light-dark(#1c7541, #6fd69a);
   --clash: light-dark(#d41f3c, #ff6b7f);
 }
 

@@ -4,10 +4,12 @@ import widgets/tooltips
 import ./editor
 import ./keys
 import ./views/filmstrip { Filmstrip }
+import ./views/problems { Problems }
 import ./views/rings_panel { RingsPanel }
 import ./views/setup_panel { SetupPanel }
 import ./views/stage { Legend, Stage }
 import ./views/toolbar { Toolbar }
+import ./views/verdict { Verdict }
 
 view Page() {
   <div class="app" on.keydown={keys.press(event)}>
@@ -22,9 +24,11 @@ view Page() {
           "The layout in this browser couldn't be read, so this is an example."
         </p>
       }
+      <Verdict/>
       <Stage/>
       <Legend/>
       <Filmstrip/>
+      <Problems/>
     </main>
     <RingsPanel/>
     <toasts.ToastList/>

@@ -23,3 +23,24 @@ pub fn open_bench() -> BrowserTab {
 pub fn rect_of(tab: BrowserTab, selector: Str) -> Text {
   ["x", "y", "width", "height"].map(name => tab.attribute(css(selector), name) else "?").join(" ")
 }
+
+// On the bench, "wide" is 302 by 100 pixels and "small" is 100 by 60. They're above the center and
+// to its right, at 2000 tan(7°) = 245.6 pixels.
+pub fn open_two_boxes() -> BrowserTab {
+  tab = open_bench()
+  tab.click("New")
+  tab.click("An empty ring")
+  enter(tab, "Radius °", "7.0")
+  add_box(tab, "wide", 302, 100)
+  add_box(tab, "small", 100, 60)
+  enter(tab, "Clockwise from top °", "90")
+  tab
+}
+
+fn add_box(tab: BrowserTab, name: Str, width: Int, height: Int) {
+  tab.click("Add a box")
+  enter(tab, "Name", name)
+  tab.type("Keeps its size in", "pixels")
+  enter(tab, "Width px", "{width}")
+  enter(tab, "Height px", "{height}")
+}

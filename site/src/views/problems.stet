@@ -1,0 +1,28 @@
+// What's wrong in the rotation that's shown.
+import ../editor
+import ../rules/layout { cause }
+
+pub view Problems() {
+  shown = editor.shown
+
+  <ul class="list problems">
+    for (a, b) in shown.overlaps key "{a} {b}" {
+      (first, second) = (shown.targets[a], shown.targets[b])
+      <li>
+        <div>
+          <span><b>{shown.label(a)}</b> " could be confused with " <b>{shown.label(b)}</b></span>
+          if first.region.shared_with(second.region) is some(shared) {
+            <small>"Their regions share {shared.width()} × {shared.height()} px."</small>
+          }
+        </div>
+        <span class="badge danger">{cause(first, second).label}</span>
+      </li>
+    }
+    for position in shown.cut_off(editor.design.setup) {
+      <li><span><b>{shown.label(position)}</b> " runs off the screen"</span></li>
+    }
+    if shown.is_clear(editor.design.setup) {
+      <li class="muted">"No regions overlap in this rotation, and every item is on the screen."</li>
+    }
+  </ul>
+}

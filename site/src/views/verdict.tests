@@ -1,0 +1,51 @@
+import test_tabs { css, open_tab }
+import ../page_helpers { enter, open_two_boxes, rect_of }
+
+with test_tabs
+
+test "the verdict, the list and the drawing agree on a confusion" {
+  tab = open_two_boxes()
+  expect tab.texts(css(".verdict strong")) == ["Every item can be told apart, in every rotation"]
+
+  // The wide box's inner edge is 95 pixels from the center, and each margin is now 48 pixels.
+  enter(tab, "Side, up or down cm", "1.2")
+  expect tab.texts(css(".verdict strong")) == ["Looks could be confused in 1 of 2 rotations"]
+  expect tab.texts(css(".verdict small")) == ["Regions would overlap even with no tracker error."]
+  expect tab.texts(css(".filmstrip .faulty")) == ["Rotation 2"]
+  expect tab.has_text(css(".problems"), "No regions overlap in this rotation")
+
+  tab.click("Rotation 2")
+  expect tab.texts(css(".problems li")) == [
+    "start cross could be confused with wide Their regions share 10 × 113 px. When the head shifts",
+  ]
+  expect rect_of(tab, "#stage .overlap") == "1047 544 10 113"
+}
+
+test "the verdict gives the error that the worst rotation tolerates" {
+  // Half of atan(95 / 2000) - atan(9 / 2000) is 1.231°, but at 1.23° both margins end in the
+  // same column of pixels, at 51.95 and 51.99.
+  expect open_two_boxes().texts(css(".verdict small"))
+    == ["The regions stay apart for a tracker error of up to 1.22°."]
+}
+
+test "an item that runs off the screen is named" {
+  tab = open_two_boxes()
+  enter(tab, "Radius °", "16")
+  expect tab.texts(css(".verdict strong")) == ["Something runs off the screen in 2 of 2 rotations"]
+  expect tab.texts(css(".problems li")) == ["wide runs off the screen"]
+}
+
+test "the first example can be mended with one click, and that can be undone" {
+  tab = open_tab("/")
+  tab.click("Find rings that fit")
+  expect tab.count(css(".faulty")) == 0 and tab.is_visible("It fits at {tab.value("Radius °")}°.")
+  tab.click("Undo")
+  expect tab.count(css(".filmstrip .faulty")) == 4
+}
+
+test "a layout that can't be mended is left alone" {
+  tab = open_two_boxes()
+  enter(tab, "Error, in any direction °", "10")
+  tab.click("Find rings that fit")
+  expect tab.has_text(css(".toast"), "doesn't clear this") and tab.value("Radius °") == "7.0"
+}
