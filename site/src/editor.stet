@@ -2,6 +2,7 @@
 import storage
 import extra/undo { History }
 import ./rules/design { Design }
+import ./rules/drag { Drag }
 import ./rules/examples { Example }
 import ./rules/item { Item, Name, Place, Shape }
 import ./rules/layout
@@ -9,6 +10,7 @@ import ./rules/setup { Setup }
 
 var chosen_rotation = 0
 var selected_id: Int? = none
+var dragged: Drag? = none
 var history = History<Design>.new()
 
 // Undo starts over after a change from another tab, or it would erase that tab's work.
@@ -22,13 +24,27 @@ pub live is_unreadable = @saved.is_unreadable
 pub live can_undo = @history.can_undo()
 pub live can_redo = @history.can_redo()
 
-pub live design = @saved.value
+pub live is_dragging = @dragged is not none
+pub live design = with_drag(@saved.value, @dragged)
 pub live selected = if @selected_id is some(id) { @design.find(id) } else { none }
 pub live layouts = layout.layouts(@design)
 
 // There may be fewer rotations than when this one was chosen. With no items, there are none.
 pub live rotation = if @chosen_rotation < @layouts.size { @chosen_rotation } else { 0 }
 pub live shown = @layouts.get(@rotation) else layout.lay_out(@design, [])
+
+fn with_drag(take moved: Design, drag: Drag?) -> Design {
+  if drag is some(it) { it.apply(edit moved) }
+  moved
+}
+
+// A drag is only shown until it's dropped, so there's nothing to put back if it's interrupted.
+pub fn preview(drag: Drag?) { @dragged = drag }
+
+pub fn drop() {
+  drag = @dragged.take() else return
+  change(it => drag.apply(edit it))
+}
 
 pub fn show_rotation(index: Int) { @chosen_rotation = index }
 

@@ -1,6 +1,7 @@
 // The shortcuts that work anywhere on the page, outside its fields.
 import widgets/shortcuts { Command }
 import ./editor
+import ./pointer
 
 type Shortcut = undo | redo | remove | deselect
 
@@ -15,6 +16,7 @@ var listener = shortcuts.Listener()
 
 pub fn press(event: KeyEvent) {
   shortcut = @listener.press(event, commands) else return
+  pointer.cancel()
   match shortcut {
     :undo => editor.undo()
     :redo => editor.redo()

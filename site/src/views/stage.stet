@@ -1,5 +1,6 @@
 // The participant's screen, drawn to scale. Its coordinates are that screen's pixels.
 import ../editor
+import ../pointer
 import ../rules/design { Design }
 import ../rules/item { Item }
 import ../rules/layout { Target }
@@ -21,6 +22,12 @@ pub view Stage() {
       font-size={@label_size}
       role="group"
       aria-label="The participant's screen"
+      class.locked={editor.rotation > 0}
+      on.pointerdown={if event.target_is_self { editor.select(none) }}
+      on.pointermove={pointer.follow(event)}
+      on.pointerup={pointer.release(event)}
+      on.pointercancel={pointer.cancel()}
+      on.pointerleave={pointer.leave()}
     >
       <Grid/>
       for position, target in editor.shown.targets key position {
@@ -28,7 +35,11 @@ pub view Stage() {
         <Area class="still" area={target.still}/>
       }
       for index, radius in editor.design.rings key index {
-        <polygon class="ring" points={ring_outline(editor.design, F64(radius))}/>
+        outline = ring_outline(editor.design, F64(radius))
+        <g class="ring" on.pointerdown={pointer.grab(:ring(index), none, event)}>
+          <polygon class="handle" points={outline}/>
+          <polygon class="outline" points={outline}/>
+        </g>
       }
       for position, target in editor.shown.targets key target.item?.id else 0 {
         if target.item is some(item) {
@@ -85,7 +96,8 @@ view Cross(target: Target) {
   body = target.body
   (x, y) = body.center()
 
-  <g class="cross">
+  <g class="cross" on.pointerdown={pointer.grab(:start, (x, y), event)}>
+    <circle cx={x} cy={y} r={1.2 * @label_size}/>
     <line x1={body.left} y1={y} x2={body.right} y2={y}/>
     <line x1={x} y1={body.top} x2={x} y2={body.bottom}/>
   </g>
@@ -95,7 +107,12 @@ view Stimulus(item: Item, body: Rect) {
   (x, y) = body.center()
   (width, height) = (F64(body.width()), F64(body.height()))
 
-  <g class="stimulus tint-{item.id % tint_count}" data-item="{item.id}">
+  <g
+    class="stimulus tint-{item.id % tint_count}"
+    data-item="{item.id}"
+    class.selected={editor.selected?.id == item.id}
+    on.pointerdown={pointer.grab(:item(item.id), (x, y), event)}
+  >
     <Area class="body" class.word={item.shape is :word(_)} area={body}/>
     match item.shape {
       :word(_) => <text class="word" x={x} y={y} font-size={height / 1.2} textLength={width}>
@@ -125,5 +142,17 @@ pub view Legend() {
     <li><span class="key-still"></span>"Tracker error"</li>
     <li><span class="key-region"></span>"With head shift"</li>
     <li><span class="key-overlap"></span>"Could be either"</li>
+    <li class="readout muted"><Readout/></li>
   </ul>
+}
+
+view Readout() {
+  if editor.rotation > 0 {
+    "Go to rotation 1 to move items."
+  } else if pointer.hovered is some((x, y)) {
+    degrees = sight.degrees_between(@setup, editor.design.start_point(), @setup.point_at(x, y))
+    "{degrees.to_fixed(1)}° from the cross, at {x.to_fixed(0)}, {y.to_fixed(0)} px"
+  } else {
+    "Drag an item, a ring or the cross."
+  }
 }
