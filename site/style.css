@@ -60,6 +60,10 @@ main {
   background: var(--desk);
 }
 
+.details { padding: 0.2rem 1rem 0.6rem; border: 1px solid var(--border); border-radius: 10px; background: var(--background) }
+.details [role="tabpanel"] { margin: 0; padding-top: 0.5rem }
+.occupant { display: inline-flex; align-items: center; gap: 0.35rem }
+
 .panel { overflow-y: auto }
 .panel.setup { grid-area: setup; border-right: 1px solid var(--border) }
 .panel section { display: grid; grid-template-columns: minmax(0, 1fr); gap: 0.6rem; padding: 0.8rem 1rem }

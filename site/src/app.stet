@@ -3,8 +3,8 @@ import widgets/toasts
 import widgets/tooltips
 import ./editor
 import ./keys
+import ./views/details { Details }
 import ./views/filmstrip { Filmstrip }
-import ./views/problems { Problems }
 import ./views/rings_panel { RingsPanel }
 import ./views/setup_panel { SetupPanel }
 import ./views/stage { Legend, Stage }
@@ -28,7 +28,7 @@ view Page() {
       <Stage/>
       <Legend/>
       <Filmstrip/>
-      <Problems/>
+      <Details/>
     </main>
     <RingsPanel/>
     <toasts.ToastList/>

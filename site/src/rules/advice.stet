@@ -13,7 +13,11 @@ pub fn tolerated_error(design: Design) -> TrackerError? {
   var safe = 0, too_much = 1001
   while too_much - safe > 1 {
     middle = (safe + too_much) / 2
-    if tolerates(design, TrackerError.units(middle)) { safe = middle } else { too_much = middle }
+    if tolerates(copy design, TrackerError.units(middle)) {
+      safe = middle
+    } else {
+      too_much = middle
+    }
   }
 
   TrackerError.units(safe)

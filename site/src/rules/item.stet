@@ -47,6 +47,9 @@ fn word_size(setup: Setup, center: Point, text: Str, line: Length) -> (Int, Int)
   ((unicode.display_width(text) * height).ceil_div(2), height)
 }
 
+// Courier's letters are 0.6 of its size wide, so this is the largest size that fits a word's body.
+pub fn font_size(body: Rect) -> Int { body.height() * 5 / 6 }
+
 // Returns the pixels that this length takes if it runs across the screen, and if it runs down.
 fn Length.in_pixels(self, setup: Setup, center: Point) -> (Int, Int) {
   match self {

@@ -2,7 +2,7 @@
 import ../editor
 import ../pointer
 import ../rules/design { Design }
-import ../rules/item { Item }
+import ../rules/item { Item, font_size }
 import ../rules/layout { Target }
 import ../rules/pixels { Rect }
 import ../rules/setup { Point, Setup }
@@ -41,7 +41,7 @@ pub view Stage() {
           <polygon class="outline" points={outline}/>
         </g>
       }
-      for position, target in editor.shown.targets key target.item?.id else 0 {
+      for target in editor.shown.targets key target.item?.id else 0 {
         if target.item is some(item) {
           <Stimulus item={item} body={target.body}/>
         } else {
@@ -115,7 +115,7 @@ view Stimulus(item: Item, body: Rect) {
   >
     <Area class="body" class.word={item.shape is :word(_)} area={body}/>
     match item.shape {
-      :word(_) => <text class="word" x={x} y={y} font-size={height / 1.2} textLength={width}>
+      :word(_) => <text class="word" x={x} y={y} font-size={font_size(body)} textLength={width}>
         {item.name}
       </text>
       :box(_, _) => {
