@@ -61,6 +61,7 @@ test "a drag that's interrupted changes nothing" {
 
 test "a click selects an item without snapping it" {
   tab = open_two_boxes()
+  tab.click("Edit small")
   enter(tab, "Clockwise from top °", "91.5")
   tab.click("Done")
   hold(tab, (1246.0, 600.0), (1250.0, 602.0))

@@ -6,7 +6,12 @@ with test_tabs
 const cross_region = "#stage .region:nth-of-type(1)"
 
 test "the screen is measured in degrees, and remembered" {
-  tab = open_bench()
+  tab = open_tab("/")
+  enter(tab, "Screen width cm", "50")
+  enter(tab, "Screen height cm", "30")
+  enter(tab, "Pixels across px", "2000")
+  enter(tab, "Pixels down px", "1200")
+  enter(tab, "Viewing distance cm", "50")
   tab.reload()
 
   // 2 atan(25 / 50) and 2 atan(15 / 50)
