@@ -99,3 +99,6 @@ main {
 .item-chip[aria-pressed="true"] { border-color: var(--tint); box-shadow: 0 0 0 1px var(--tint) }
 .swatch { flex: none; width: 0.7rem; height: 0.7rem; border: 2px solid var(--tint); background: var(--tint) }
 .swatch.word { height: 0.5rem; background: none }
+
+dialog.export { width: min(60rem, 100vw - 2rem); max-width: none; --code-max-height: 36dvh }
+dialog.export .stack > * { min-width: 0; margin-block: 0 }

@@ -6,6 +6,7 @@ import ./pixels { Rect }
 import ./rotation
 import ./setup { Setup }
 
+const cross_label = "start cross"
 const cross = Shape.box(:degrees(0.5), :degrees(0.5))
 
 // Something to look at. It's the cross at the starting point if it has no `item`. `still` has the
@@ -110,7 +111,8 @@ pub fn cause(first: Target, second: Target) -> Cause {
 
 // Items may share a name, as in a search display, and are then told apart by their numbers.
 pub fn Layout.label(self, position: Int) -> Text {
-  item = @targets[position].item else return "start cross"
+  item = @targets[position].item else return cross_label
   is_shared = @targets.count(other => other.item?.name == item.name) > 1
-  if is_shared { "{item.name} #{item.id}" } else { item.name }
+  looks_like_label = item.name == cross_label or item.name.contains(" #")
+  if is_shared or looks_like_label { "{item.name} #{item.id}" } else { item.name }
 }

@@ -8,11 +8,14 @@ import widgets/toasts
 import ../editor
 import ../rules/design { Design }
 import ../rules/examples { Example }
+import ./export_dialog { ExportDialog }
 
 // A layout takes a few kilobytes. This keeps a recording that's chosen by mistake from being read.
 const max_file_bytes = 1_000_000
 
 pub view Toolbar() {
+  var is_exporting = false
+
   <div class="toolbar">
     <button
       class="ghost icon"
@@ -52,7 +55,11 @@ pub view Toolbar() {
     <button class="ghost" data-tip="Save this layout as a file" on.click={save_file()}>
       "Save"
     </button>
+    <button class="primary" disabled={editor.layouts.is_empty()} on.click={@is_exporting = true}>
+      "Export"
+    </button>
   </div>
+  if @is_exporting { <ExportDialog on.close={@is_exporting = false}/> }
 }
 
 fn save_file() {

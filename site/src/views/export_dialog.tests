@@ -1,0 +1,63 @@
+import json
+import test_tabs { BrowserTab, css }
+import ../page_helpers { enter, open_two_boxes }
+
+with test_tabs
+
+// Each margin is 48 pixels, so "wide" overlaps the cross when it's beside it.
+fn open_exports() -> BrowserTab {
+  tab = open_two_boxes()
+  tab.type("Side, up or down cm", "1.2")
+  tab.click("Export")
+  tab
+}
+
+fn download(tab: BrowserTab, label: Str, name: Str) -> Text {
+  tab.click(label)
+  tab.click("Download {name}")
+  file = tab.downloads().last() else panic("nothing was downloaded")
+  expect file.name == name
+  file.text()
+}
+
+test "the regions are whole pixels, and both sides of an overlap name it" {
+  tab = open_exports()
+  expect tab.has_text(css("dialog .alert"), "The regions have 1 overlap.")
+  expect download(tab, "Regions", "regions.csv").lines() == [
+    "rotation,position,label,name,kind,left,top,right,bottom,"
+      + "region_left,region_top,region_right,region_bottom,"
+      + "font_px,eccentricity_deg,width_deg,height_deg,off_screen,overlaps_with",
+    "1,0,start cross,+,cross,992,592,1009,609,944,544,1057,657,,0.00,0.49,0.49,false,",
+    "1,1,wide,wide,box,849,304,1151,404,801,256,1199,452,,7.01,8.57,2.82,false,",
+    "1,2,small,small,box,1196,570,1296,630,1148,522,1344,678,,7.01,2.82,1.71,false,",
+    "2,0,start cross,+,cross,992,592,1009,609,944,544,1057,657,,0.00,0.49,0.49,false,wide",
+    "2,1,small,small,box,950,324,1050,384,902,276,1098,432,,7.01,2.84,1.69,false,",
+    "2,2,wide,wide,box,1095,550,1397,650,1047,502,1445,698,,7.01,8.51,2.84,false,start cross",
+  ]
+}
+
+test "the trial list and the JSON report the overlap too" {
+  tab = open_exports()
+  expect download(tab, "Trial list", "trials.csv").lines() == [
+    "rotation,position_1,position_2,overlaps",
+    "1,wide,small,",
+    "2,small,wide,start cross & wide",
+  ]
+
+  report = json.parse(download(tab, "JSON", "regions.json"))
+  second = report.at("rotations").item(1)
+  wide = second.at("targets").item(2)
+  expect second.at("rotation").int() == 2 and wide.at("region").at("left").int() == 1047
+  expect wide.at("overlaps_with").item(0).text() == "start cross"
+}
+
+test "a clear layout has no warning, and one that runs off the screen does" {
+  tab = open_two_boxes()
+  tab.click("Export")
+  expect tab.count(css("dialog .alert")) == 0
+  tab.press("escape")
+  enter(tab, "Radius °", "16")
+  tab.click("Export")
+  expect tab.has_text(css("dialog .alert"), "runs off the screen")
+  expect download(tab, "Regions", "regions.csv").lines().count(line => line.contains("true")) == 2
+}
