@@ -3,6 +3,7 @@ import icons { Icon }
 import ../editor { change }
 import ../rules/sight
 import ./field { Field }
+import ./head_demo { HeadDemo }
 
 live setup = editor.design.setup
 
@@ -68,7 +69,7 @@ view TrackerFields() {
 
 view HeadFields() {
   <section>
-    <h2><Icon name={icons.scan_face}/>"Head shift"</h2>
+    <h2><Icon name={icons.scan_face}/>"Head shift" <small>"each way, at most"</small></h2>
     <div class="pair">
       <Field label="Side, up or down" unit="cm">
         <input value={@setup.sideways_cm} on.change={change(it => it.setup.sideways_cm = value)}/>
@@ -77,5 +78,6 @@ view HeadFields() {
         <input value={@setup.lean_cm} on.change={change(it => it.setup.lean_cm = value)}/>
       </Field>
     </div>
+    <HeadDemo/>
   </section>
 }

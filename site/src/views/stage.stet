@@ -7,6 +7,7 @@ import ../rules/layout { Target }
 import ../rules/pixels { Rect }
 import ../rules/setup { Point, Setup }
 import ../rules/sight
+import ./head_demo { Reports }
 import ./shapes { Area, Overlaps, tint_count }
 
 live setup = editor.design.setup
@@ -49,6 +50,7 @@ pub view Stage() {
         }
       }
       <Overlaps layout={editor.shown}/>
+      <Reports/>
       for position, target in editor.shown.targets key position {
         if target.item is not none { <PositionNumber position={position} body={target.body}/> }
       }
