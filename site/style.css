@@ -102,3 +102,17 @@ main {
 
 dialog.export { width: min(60rem, 100vw - 2rem); max-width: none; --code-max-height: 36dvh }
 dialog.export .stack > * { min-width: 0; margin-block: 0 }
+
+@media (width < 66rem) {
+  .app { grid-template: "top top" "main main" "setup items" / minmax(0, 1fr) minmax(0, 1fr); height: auto }
+  main, .panel { overflow-y: visible }
+  .inspector { position: static; order: -1; margin-top: 0; border-bottom: 1px solid var(--border); box-shadow: none }
+}
+
+@media (width < 44rem) {
+  .app { grid-template: "top" "main" "items" "setup" / minmax(0, 1fr) }
+  .panel:is(.setup, .items) { border-inline: none; border-top: 1px solid var(--border) }
+  .toolbar { flex: 1 0 100%; justify-content: space-between; gap: 0 }
+  .toolbar .ghost:not(.icon) { padding-inline: 0.4rem }
+  main { padding-inline: 0.5rem }
+}

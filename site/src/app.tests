@@ -9,3 +9,11 @@ test "choosing a rotation moves every item on" {
   tab.click("Rotation 3")
   expect tab.texts(names) == ["lamp", "candlestick", "candle", "candy", "pear", "sandal"]
 }
+
+test "the page fits a phone and a tablet" {
+  tab = open_tab("/")
+  tab.resize(each(360, 800), 800)
+  tab.click("Edit pear")
+  tab.click("Rotation order")
+  expect not tab.overflows_horizontally(css("html"))
+}

@@ -10,5 +10,5 @@ button:hover { border-color: var(--primary) }
   .verdict { height: 5.5rem }
   .verdict > :global(svg) { display: none }
   strong { font-size: 0.95rem }
-  button { width: 6rem; white-space: normal }
+  button { width: 6rem; padding-block: 0.4rem; white-space: normal }
 }
