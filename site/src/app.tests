@@ -17,3 +17,8 @@ test "the page fits a phone and a tablet" {
   tab.click("Rotation order")
   expect not tab.overflows_horizontally(css("html"))
 }
+
+test "nothing that's done at random breaks the page" {
+  set_time_limit(2m)
+  open_tab("/").run_random_steps(120)
+}

@@ -1,4 +1,5 @@
 // Follows the pointer over the drawing of the screen.
+import browser
 import ./editor
 import ./rules/drag { Drag, Grip }
 
@@ -14,10 +15,20 @@ var press: Press? = none
 // The pixel of the participant's screen that the pointer is over.
 pub var hovered: (F64, F64)? = none
 
+// A finger doesn't take the focus from a field as a mouse does, so what's been typed there would be
+// lost when the old item's fields go.
+pub action select(id: Int?) {
+  restart if running
+
+  if document.active_element?.as<HTMLInputElement>() is some(field) { field.blur() }
+  await next_draw()
+  editor.select(id)
+}
+
 pub fn grab(grip: Grip, center: (F64, F64)?, event: PointerEvent) {
   if event.button != 0 or editor.is_dragging { return }
   if grip is :item(id) {
-    editor.select(id)
+    select(id)
 
     // The later rotations follow from the first, so items are placed only there.
     if editor.rotation > 0 { return }

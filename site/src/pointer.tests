@@ -77,3 +77,23 @@ test "items stay put in a later rotation" {
   expect rect_of(tab, small) == "950 324 100 60"
   expect tab.is_visible("Go to rotation 1 to move items.")
 }
+
+test "a finger keeps hold of an item as it passes another, and a half-typed name isn't lost" {
+  tab = open_two_boxes()
+  tab.click("Edit small")
+  tab.type("Name", "tiny")
+  tab.finger_down(css("#stage"), 1000.0, 354.0)
+  tab.finger_move(css("#stage"), 1200.0, 800.0)
+  tab.finger_move(css("#stage"), 1000.0, 900.0)
+  tab.finger_up()
+  expect tab.value("Clockwise from top °") == "180.0"
+  expect tab.texts(css(".item-chip")) == ["tiny", "wide"]
+}
+
+test "a half-typed setting is kept when a drag begins" {
+  tab = open_two_boxes()
+  tab.type("Radius °", "11")
+  hold(tab, (1246.0, 600.0), (700.0, 600.0))
+  tab.pointer_up()
+  expect rect_of(tab, small) == "561 570 100 60"
+}

@@ -24,7 +24,7 @@ pub view Stage() {
       role="group"
       aria-label="The participant's screen"
       class.locked={editor.rotation > 0}
-      on.pointerdown={if event.target_is_self { editor.select(none) }}
+      on.pointerdown={if event.target_is_self { pointer.select(none) }}
       on.pointermove={pointer.follow(event)}
       on.pointerup={pointer.release(event)}
       on.pointercancel={pointer.cancel()}
