@@ -22,3 +22,11 @@ test "nothing that's done at random breaks the page" {
   set_time_limit(2m)
   open_tab("/").run_random_steps(120)
 }
+
+test "the page says what it takes for granted" {
+  tab = open_tab("/")
+  tab.click("How it's worked out")
+  expect tab.has_text(css("dialog"), "the center of a flat screen")
+  tab.click("Close")
+  expect tab.count(css("dialog")) == 0
+}

@@ -3,13 +3,13 @@ import widgets/shortcuts { Command }
 import ./editor
 import ./pointer
 
-type Shortcut = undo | redo | remove | deselect
+pub type Shortcut = undo | redo | remove | deselect
 
-const commands = [
+pub const commands = [
   Command { id: Shortcut.undo, label: "Undo", keys: "mod+z" },
   Command { id: Shortcut.redo, label: "Redo", keys: "mod+shift+z" },
   Command { id: Shortcut.remove, label: "Remove the selected item", keys: "delete" },
-  Command { id: Shortcut.deselect, label: "Let go of the selected item", keys: "escape" },
+  Command { id: Shortcut.deselect, label: "Cancel a drag, and deselect", keys: "escape" },
 ]
 
 var listener = shortcuts.Listener()

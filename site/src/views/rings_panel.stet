@@ -4,6 +4,7 @@ import ../editor { change }
 import ../rules/design { Radius, max_rings, radius_near }
 import ../rules/item { Item, Name, Shape, max_items, usual_box, usual_word }
 import ./field { Field }
+import ./help { Introduction }
 import ./inspector { Inspector }
 import ./shapes { tint_count }
 
@@ -21,7 +22,11 @@ pub view RingsPanel() {
       }
     </section>
     <StartFields/>
-    if editor.selected is some(item) { <Inspector key={item.id} item={item}/> }
+    if editor.selected is some(item) {
+      <Inspector key={item.id} item={item}/>
+    } else {
+      <Introduction/>
+    }
   </aside>
 }
 
