@@ -103,6 +103,11 @@ main {
 dialog.export { width: min(60rem, 100vw - 2rem); max-width: none; --code-max-height: 36dvh }
 dialog.export .stack > * { min-width: 0; margin-block: 0 }
 
+/* This keeps notices off the inspector. */
+@media (width >= 66rem) {
+  .toasts { --toasts-inset: auto 19rem 1rem auto }
+}
+
 @media (width < 66rem) {
   .app { grid-template: "top top" "main main" "setup items" / minmax(0, 1fr) minmax(0, 1fr); height: auto }
   main, .panel { overflow-y: visible }

@@ -1,18 +1,28 @@
 // The fields of the selected item.
+import browser
 import icons { Icon }
 import ../editor
 import ../rules/item { Item, Length, Place, Shape, Unit }
+import ../rules/measurement { measurements }
+import ../rules/pixels { Rect }
 import ./field { Field }
 
 pub view Inspector(item: Item) {
+  position = editor.shown.targets.find_where(target => target.item?.id == item.id) else return
+  measured = measurements(editor.design, editor.shown)[position]
   <section class="inspector">
     <h2>
-      if item.shape is :word(_) { "Word #{item.id}" } else { "Box #{item.id}" }
+      if item.shape is :word(_) { "Word" } else { "Box" }
+      " in position {position}"
       <button class="ghost small danger end" on.click={editor.remove(item.id)}>"Remove"</button>
       <button class="ghost small icon" aria-label="Done" on.click={editor.select(none)}>
         <Icon name={icons.x}/>
       </button>
     </h2>
+    <p class="muted" id="measured">
+      "Here it's {measured.width_deg}° × {measured.height_deg}°, "
+      "or {measured.stimulus.width()} × {measured.stimulus.height()} px."
+    </p>
     <div class="pair">
       <label>
         "Name"
@@ -24,7 +34,7 @@ pub view Inspector(item: Item) {
       </label>
       <label>
         "Keeps its size in"
-        <select value={item.shape.unit()} on.change={convert(item, value)}>
+        <select value={item.shape.unit()} on.change={convert(item, measured.stimulus, value)}>
           for unit in Unit.all { <option value={unit.name}>{unit.name}</option> }
         </select>
       </label>
@@ -34,9 +44,18 @@ pub view Inspector(item: Item) {
   </section>
 }
 
-fn convert(item: Item, unit: Unit) {
-  target = editor.shown.targets.first_where(it => it.item?.id == item.id) else return
-  editor.update(Item { ..item, shape: item.shape.in_unit(unit, editor.design.setup, target.body) })
+// The name is selected, so that typing replaces it.
+pub action begin_naming() {
+  restart if running
+
+  await next_draw()
+  field = document.get_element_by_id("item-name")?.as<HTMLInputElement>() else return
+  field.focus()
+  field.select()
+}
+
+fn convert(item: Item, body: Rect, unit: Unit) {
+  editor.update(Item { ..item, shape: item.shape.in_unit(unit, editor.design.setup, body) })
 }
 
 view SizeFields(shape: Shape, on.change: Shape) {

@@ -36,7 +36,7 @@ fn add_ring() {
 
 fn add_item(name: Name, shape: Shape, ring: Size) {
   editor.add(name, shape, ring)
-  Window.focus("item-name")
+  inspector.begin_naming()
 }
 
 view Ring(ring: Size, radius: Radius) {

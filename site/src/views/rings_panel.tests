@@ -8,7 +8,8 @@ const seventh_body = ".stimulus[data-item='7'] .body"
 test "a new box is named, sized and placed" {
   tab = open_bench()
   tab.click("Add a box")
-  expect tab.is_focused("Name")
+  tab.press("k")
+  expect tab.value("Name") == "k"
   enter(tab, "Name", "kettle")
   enter(tab, "Radius °", "20")
   enter(tab, "Clockwise from top °", "90")
@@ -18,6 +19,7 @@ test "a new box is named, sized and placed" {
   // pixels, and 2° down is 69.8 / cos(20°).
   expect rect_of(tab, seventh_body) == "1649 563 158 74"
   expect tab.texts(css(".stimulus[data-item='7'] text")) == ["kettle"]
+  expect tab.texts(css("#measured")) == ["Here it's 4.00° × 1.99°, or 158 × 74 px."]
 }
 
 test "a box that's changed to pixels keeps them wherever it goes" {
