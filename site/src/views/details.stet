@@ -1,6 +1,6 @@
-// The tabs under the drawing.
+// The tabs under the drawing. The tables have no footers, since the most rows fit on one page.
 import fields { Fields }
-import extra/data_table { column }
+import extra/data_table { Column, column }
 import widgets/tabs
 import ../editor
 import ../rules/measurement { measurements }
@@ -46,9 +46,9 @@ view Sizes() {
     column("with_margin", "With margin", numeric: true, has_data: false),
   ]
   live rows = measurements(editor.design, editor.shown)
-  live table = data_table.table(@rows, row => "{row.position}", @columns, is_paged: false)
+  live table = data_table.table(@rows, row => "{row.position}", @columns)
 
-  <data_table.Table table={@table} label="Measurements" cards={false} style.max-height="70vh">
+  <data_table.Table table={@table} label="Measurements" cards={false}>
     view cell(row, field) {
       match field {
         "eccentricity_deg" => "{row.eccentricity_deg}°"
@@ -64,14 +64,20 @@ view Sizes() {
 data OrderRow is Fields { rotation: Int }
 
 // Each column after the first is named by its position's number.
+fn order_columns(count: Int) -> List<Column> {
+  var columns: List<Column> = [column("rotation", "Rotation", width: 96)]
+  for position in 1..=count {
+    columns.push(column("{position}", "Position {position}", has_data: false))
+  }
+
+  columns
+}
+
 view Order() {
   live count = editor.layouts.size
-  live columns = [column("rotation", "Rotation")] + List.filled_by(
-    @count,
-    index => column("{index + 1}", "Position {index + 1}", has_data: false),
-  )
+  live columns = order_columns(@count)
   live rows = List.filled_by(@count, index => OrderRow { rotation: index + 1 })
-  live table = data_table.table(@rows, row => "{row.rotation}", @columns, is_paged: false)
+  live table = data_table.table(@rows, row => "{row.rotation}", @columns)
 
   <data_table.Table
     table={@table}
@@ -79,7 +85,6 @@ view Order() {
     empty="There are no items to rotate."
     cards={false}
     class="pin-first"
-    style.max-height="70vh"
   >
     view cell(row, field) {
       if field.to_int() is some(position) {

@@ -1,5 +1,8 @@
 import test_tabs { css, open_tab }
-import ../page_helpers { enter, open_two_boxes }
+import ../page_helpers { enter, open_design, open_two_boxes }
+import ../rules/design { Design }
+import ../rules/helpers { bench }
+import ../rules/item { max_items, usual_word }
 
 with test_tabs
 
@@ -40,4 +43,15 @@ test "an empty layout says what to do" {
   tab.click("Rotation order")
   expect tab.is_visible("Add a word or a box to a ring to begin")
   expect tab.is_visible("There are no items to rotate.")
+}
+
+test "the tables show every row of a full layout" {
+  var design = Design(bench, 12)
+  for _ in 0..max_items { _ = design.add("x", usual_word, 0) }
+
+  tab = open_design(design)
+  tab.click("Measurements")
+  expect tab.count(css("tbody tr")) == max_items + 1
+  tab.click("Rotation order")
+  expect tab.count(css("tbody tr")) == max_items
 }

@@ -10,6 +10,7 @@ import ./field { Field }
 pub view Inspector(item: Item) {
   position = editor.shown.targets.find_where(target => target.item?.id == item.id) else return
   measured = measurements(editor.design, editor.shown)[position]
+
   <section class="inspector">
     <h2>
       if item.shape is :word(_) { "Word" } else { "Box" }

@@ -2,6 +2,14 @@
 import ../editor
 import ../rules/layout { cause }
 
+live first_faulty = editor.layouts.find_where(layout => not layout.is_clear(editor.design.setup))
+
+// The focus scrolls the strip of rotations to that one, which may have been out of sight.
+fn show(index: Int) {
+  editor.show_rotation(index)
+  Window.focus_match(".filmstrip button", index)
+}
+
 pub view Problems() {
   shown = editor.shown
 
@@ -22,7 +30,12 @@ pub view Problems() {
       <li><span><b>{shown.label(position)}</b> " runs off the screen"</span></li>
     }
     if shown.is_clear(editor.design.setup) {
-      <li class="muted">"No regions overlap in this rotation, and every item is on the screen."</li>
+      <li>
+        <div>"No regions overlap in this rotation, and every item is on the screen."</div>
+        if @first_faulty is some(index) {
+          <button class="small" on.click={show(index)}>"See rotation {index + 1}"</button>
+        }
+      </li>
     }
   </ul>
 }

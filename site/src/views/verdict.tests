@@ -14,7 +14,8 @@ test "the verdict, the list and the drawing agree on a confusion" {
   expect tab.texts(css(".filmstrip .faulty")) == ["Rotation 2"]
   expect tab.has_text(css(".problems"), "No regions overlap in this rotation")
 
-  tab.click("Rotation 2")
+  tab.click("See rotation 2")
+  expect tab.is_focused("Rotation 2")
   expect tab.texts(css(".problems li")) == [
     "start cross could be confused with wide Their regions share 10 × 113 px. When the head shifts",
   ]
