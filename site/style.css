@@ -62,6 +62,7 @@ main {
 
 .details { padding: 0.2rem 1rem 0.6rem; border: 1px solid var(--border); border-radius: 10px; background: var(--background) }
 .details [role="tabpanel"] { margin: 0; padding-top: 0.5rem }
+.details :is(th, td) { padding-inline: 0.4rem; font-size: 0.8rem }
 .occupant { display: inline-flex; align-items: center; gap: 0.35rem }
 
 .panel { overflow-y: auto }

@@ -65,7 +65,7 @@ data OrderRow is Fields { rotation: Int }
 
 // Each column after the first is named by its position's number.
 fn order_columns(count: Int) -> List<Column> {
-  var columns: List<Column> = [column("rotation", "Rotation", width: 96)]
+  var columns: List<Column> = [column("rotation", "Rotation", width: 84)]
   for position in 1..=count {
     columns.push(column("{position}", "Position {position}", has_data: false))
   }

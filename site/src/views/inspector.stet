@@ -34,7 +34,7 @@ pub view Inspector(item: Item) {
         />
       </label>
       <label>
-        "Keeps its size in"
+        if item.shape is :word(_) { "Keeps its height in" } else { "Keeps its size in" }
         <select value={item.shape.unit()} on.change={convert(item, measured.stimulus, value)}>
           for unit in Unit.all { <option value={unit.name}>{unit.name}</option> }
         </select>
