@@ -11,7 +11,13 @@ const cross = Shape.box(:degrees(0.5), :degrees(0.5))
 
 // Something to look at. It's the cross at the starting point if it has no `item`. `still` has the
 // margin for a head that doesn't move, and `region` the margin for one that does.
-pub data Target { item: Item?, body: Rect, still: Rect, region: Rect }
+pub type Target {
+  pub readonly item: Item?,
+  pub readonly body: Rect,
+  pub readonly still: Rect,
+  pub readonly region: Rect,
+}
+  claim @region.covers(@body)
 
 // The targets are listed by position, and the cross is at position 0. Each overlap is two
 // positions.
@@ -94,6 +100,9 @@ pub fn Layout.cut_off(self, setup: Setup) -> List<Int> {
 }
 
 pub fn Layout.is_clear(self, setup: Setup) -> Bool {
+  spec is_on_screen = every target in @targets { setup.screen().covers(target.body) }
+  claim result == (@overlaps.is_empty() and is_on_screen)
+
   @overlaps.is_empty() and @cut_off(setup).is_empty()
 }
 

@@ -22,6 +22,9 @@ pub fn rotations(design: Design) -> List<List<Item>> {
     }
   }
 
+  // The first rotation has each item where it was put.
+  claim every item in design.items { result[0].has(item) }
+
   first = by_position(design)
   all = List.filled_by(first.size, steps => moved_on(first, steps))
   prove every home in 0..count {
