@@ -53,15 +53,6 @@ pub fn Rect.shared_with(self, other: Rect) -> Rect? {
   }
 }
 
-// Whether `pairs` has every overlap of rectangle `b` with the first `count` rectangles.
-spec fn lists_overlaps(pairs: [(Int, Int)], rects: [Rect], b: Int, count: Int) -> Bool {
-  require 0 <= count <= b < rects.size
-
-  every a in 0..count {
-    if rects[a].overlaps(rects[b]) { pairs.has((a, b)) }
-  }
-}
-
 // Returns the indexes of each two rectangles that overlap, with the lower index first.
 pub fn overlapping_pairs(rects: [Rect]) -> List<(Int, Int)> {
   claim every b in 0..rects.size {
@@ -74,11 +65,10 @@ pub fn overlapping_pairs(rects: [Rect]) -> List<(Int, Int)> {
 
   var pairs = List<(Int, Int)>()
   for second in 0..rects.size {
-    invariant every b in 0..second { lists_overlaps(pairs, rects, b, b) }
-
     for first in 0..second {
-      invariant every b in 0..second { lists_overlaps(pairs, rects, b, b) }
-      invariant lists_overlaps(pairs, rects, second, first)
+      invariant every a in 0..first {
+        if rects[a].overlaps(rects[second]) { pairs.has((a, second)) }
+      }
 
       if rects[first].overlaps(rects[second]) { pairs.push((first, second)) }
     }
