@@ -55,3 +55,14 @@ test "the tables show every row of a full layout" {
   tab.click("Rotation order")
   expect tab.count(css("tbody tr")) == max_items
 }
+
+test "distances are measured from the cross, wherever that is" {
+  tab = open_two_boxes()
+  enter(tab, "Right of center °", "10")
+  tab.click("Measurements")
+
+  // The box's center is 611 pixels from the screen's, and atan(611 / 2000) is 16.99°.
+  expect tab.texts(css("tbody tr"))[2].starts_with("2 small 6.99° ")
+  tab.point_at(css("#stage"), 1000.0, 600.0)
+  expect tab.has_text(css(".readout"), "10.0° from the cross")
+}

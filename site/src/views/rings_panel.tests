@@ -74,3 +74,15 @@ test "a full layout says so" {
   expect tab.is_disabled("Add a box") and tab.is_visible("A layout holds up to 24 items.")
   expect tab.count(css(".filmstrip button")) == 24
 }
+
+test "a word is added to the second ring, and follows that ring's radius" {
+  tab = open_bench()
+  tab.click("Add a ring")
+  tab.click(in_row("Ring 2", "Add a word"))
+  enter(tab, in_row("Ring 2", "Radius °"), "14")
+  tab.type("Keeps its height in", "pixels")
+  enter(tab, "Line height px", "60")
+
+  // Its four letters are 30 pixels each, and 2000 tan(14°) is 498.7.
+  expect rect_of(tab, seventh_body) == "940 71 120 60"
+}

@@ -50,3 +50,12 @@ test "a layout that can't be mended is left alone" {
   tab.click("Find rings that fit")
   expect tab.has_text(css(".toast"), "doesn't clear this") and tab.value("Radius °") == "7.0"
 }
+
+test "rotations and overlaps are counted apart" {
+  tab = open_two_boxes()
+  enter(tab, "Side, up or down cm", "5")
+  expect tab.texts(css(".verdict strong")) == ["Looks could be confused in 2 of 2 rotations"]
+  expect tab.count(css(".problems li")) == 3 and tab.count(css("#stage .overlap")) == 3
+  tab.click("Export")
+  expect tab.has_text(css("dialog .alert"), "The regions have 6 overlaps.")
+}
