@@ -1,6 +1,6 @@
 import ./design { Design }
 import ./item { Direction, Place, usual_box, usual_word }
-import ./setup { Setup }
+import ./setup { Point, Setup }
 
 // This has 40 pixels to a centimeter and no error, so answers are easy to work out by hand.
 pub const bench = Setup {
@@ -12,6 +12,18 @@ pub const bench = Setup {
   error_degrees: 0,
   sideways_cm: 0,
   lean_cm: 0,
+}
+
+// The same screen with pixels that aren't square: 20 to a centimeter across, and 40 down.
+pub const stretched = Setup { ..bench, width_px: 1000 }
+
+// The law of cosines, which shares nothing with the code that it checks.
+pub fn plain_angle(setup: Setup, a: Point, b: Point) -> F64 {
+  to_a = a.x.hypot(a.y).hypot(F64(setup.distance_cm))
+  to_b = b.x.hypot(b.y).hypot(F64(setup.distance_cm))
+  apart = (a.x - b.x).hypot(a.y - b.y)
+  cosine = (to_a * to_a + to_b * to_b - apart * apart) / (2.0 * to_a * to_b)
+  min(cosine, 1.0).acos().to_degrees()
 }
 
 // An item's ring, its direction, and whether it's a word.

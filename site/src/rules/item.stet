@@ -31,14 +31,15 @@ pub const usual_word = Shape.word(:degrees(1.5))
 // Returns the pixels that the shape takes up when it's centered on a point. A word's width depends
 // on its `text`.
 pub fn Shape.body_at(self, setup: Setup, center: Point, text: Str) -> Rect {
-  (width, height) = match self {
+  size = match self {
     :box(across, down) => (across.in_pixels(setup, center).0, down.in_pixels(setup, center).1)
     :word(line) => word_size(setup, center, text, line)
   }
 
+  (width, height) = (max(size.0, 1), max(size.1, 1))
   (x, y) = setup.pixel_at(center)
   (left, top) = (nearest_pixel(x - F64(width) / 2.0), nearest_pixel(y - F64(height) / 2.0))
-  Rect { left, top, right: left + max(width, 1), bottom: top + max(height, 1) }
+  Rect { left, top, right: left + width, bottom: top + height }
 }
 
 // A wide character, as in Chinese, counts as two letters.

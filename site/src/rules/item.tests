@@ -1,4 +1,4 @@
-import ./helpers { bench }
+import ./helpers { bench, stretched }
 
 const middle = Point { x: 0.0, y: 0.0 }
 const aside = Point { x: 20.0, y: 0.0 }
@@ -11,6 +11,30 @@ test "a box in degrees takes more pixels away from the center" {
     == Rect { left: 1719, top: 525, right: 1881, bottom: 675 }
 }
 
+test "a word in degrees takes more pixels away from the center" {
+  // 4000 tan(1°) is 69.8. That's 1.077 times as high at the side, and 1.09 times at the top edge.
+  word = Shape.word(:degrees(2))
+  expect word.body_at(bench, middle, "pear")
+    == Rect { left: 930, top: 565, right: 1070, bottom: 635 }
+  expect word.body_at(bench, aside, "pear")
+    == Rect { left: 1725, top: 563, right: 1875, bottom: 638 }
+  expect word.body_at(bench, Point { x: 0.0, y: -15.0 }, "pear").height() == 76
+}
+
+test "where pixels are twice as wide, a box takes half as many across" {
+  // 10 cm above the center, 4° is 1.02 times as wide as there, and 1.04 times as high.
+  expect usual_box.body_at(stretched, Point { x: 0.0, y: -10.0 }, "")
+    == Rect { left: 465, top: 128, right: 536, bottom: 273 }
+}
+
+test "a box that's smaller than a pixel takes the one that its center is in" {
+  coarse = Setup { width_px: 100, height_px: 119, width_cm: 3, height_cm: 41.6, distance_cm: 20 }
+
+  // The center is 59.5 pixels down.
+  body = Shape.box(:degrees(0.5), :degrees(0.5)).body_at(coarse, middle, "")
+  expect body.top == 59 and body.bottom == 60
+}
+
 test "a box in pixels keeps its size" (setup: Setup, x: i8, width: PixelSpan, height: PixelSpan) {
   shape = Shape.box(:pixels(width), :pixels(height))
   body = shape.body_at(setup, Point { x: F64(x) / 7.0, y: 1.3 }, "")
@@ -21,6 +45,10 @@ test "a word is as wide as its letters, and not its bytes" {
   word = Shape.word(:pixels(40))
   expect word.body_at(bench, middle, "café").width() == 80
   expect word.body_at(bench, middle, "蜡烛").width() == 80
+}
+
+test "a word's width is rounded up, so that its last letter fits" {
+  expect Shape.word(:pixels(41)).body_at(bench, middle, "cat").width() == 62
 }
 
 expect direction_near(359.97) == 0 and direction_near(-15.0) == 345

@@ -1,4 +1,4 @@
-import ./helpers { bench }
+import ./helpers { bench, stretched }
 import ./setup { TrackerError }
 
 type Percent = Int where -100 <= it <= 100
@@ -23,6 +23,15 @@ test "a sideways shift moves every report as far, unless the tracker follows the
   expect region_around(setup, at_edge) == Rect { left: 1760, top: 460, right: 2040, bottom: 740 }
   expect reported_from(setup, at_edge, Head { right: 1.0 }).left == 1760
   expect region_around(Setup { ..setup, follows_head: true }, at_edge) == at_edge
+}
+
+test "where pixels are twice as wide, a margin takes half as many across" {
+  // This is the same 5 cm square as `centered`, whose margin ends 135.03 / 40 cm from the center.
+  square = Rect { left: 450, top: 500, right: 550, bottom: 700 }
+  expect region_around(Setup { ..stretched, error_degrees: 1 }, square)
+    == Rect { left: 432, top: 464, right: 568, bottom: 736 }
+  expect region_around(Setup { ..stretched, sideways_cm: 1 }, square)
+    == Rect { left: 430, top: 460, right: 570, bottom: 740 }
 }
 
 test "leaning in pushes reports outward, and leaning back pulls them in" {

@@ -1,4 +1,4 @@
-import ./helpers { bench }
+import ./helpers { bench, plain_angle }
 
 type Centimeters = Int where -25 <= it <= 25
 type Radius = Int where 1 <= it <= 45
@@ -23,14 +23,6 @@ test "directions run clockwise from the top" {
   expect top.x.is_near(0.0, 1e-9) and top.y.is_near(-50.0, 1e-9)
   right = point_on_ring(bench, middle, 45.0, 90.0)
   expect right.x.is_near(50.0, 1e-9) and right.y.is_near(0.0, 1e-9)
-}
-
-// The law of cosines, which shares nothing with the code that it checks.
-fn plain_angle(setup: Setup, a: Point, b: Point) -> F64 {
-  to_a = a.x.hypot(a.y).hypot(F64(setup.distance_cm))
-  to_b = b.x.hypot(b.y).hypot(F64(setup.distance_cm))
-  apart = (a.x - b.x).hypot(a.y - b.y)
-  ((to_a * to_a + to_b * to_b - apart * apart) / (2.0 * to_a * to_b)).acos().to_degrees()
 }
 
 test "a ring keeps its radius" (x: Centimeters, y: Centimeters, radius: Radius, way: Direction) {
