@@ -1,5 +1,5 @@
 import ./helpers { Sketch, bench, sketched }
-import ./item { Name }
+import ./item { Name, Place }
 
 data Row is csv.Csv {
   rotation: Int,
@@ -50,4 +50,80 @@ test "no two targets have the same label, whatever they're named" {
   for name in names { _ = design.add(name, :word(:pixels(48)), 0) }
 
   expect Set.of(exported(design).map(row => row.label)).size == 5
+}
+
+fn table_in(file: Export, design: Design) -> List<List<Text>> {
+  csv.rows(file.contents(design), ',')
+}
+
+test "a word that covers the cross and a box is reported with both" {
+  var design = Design(bench, 2)
+  _ = design.add("candle", :word(:pixels(132)), 0)
+  _ = design.add("pear", :box(:pixels(20), :pixels(20)), 0)
+  design.move(1, Place { ring: 0, direction: 90 })
+  expect Export.trials.contents(design).lines() == [
+    "rotation,position_1,position_2,overlaps",
+    "1,candle,pear,start cross & candle; candle & pear",
+    "2,pear,candle,start cross & candle; pear & candle",
+  ]
+
+  // Its center is 2000 tan(2°) = 70 pixels to the right, and it spans atan(268 / 2000) +
+  // atan(128 / 2000).
+  expect Export.regions.contents(design).lines()[2]
+    == "1,1,candle,candle,word,872,534,1268,666,872,534,1268,666,110,2.00,11.29,3.78,false,"
+      + "start cross; pear"
+}
+
+test "the trial list has every overlap of every rotation" (setup: Setup, sketches: [Sketch; 5]) {
+  design = sketched(setup, sketches)
+  trials = table_in(:trials, design)
+  expect trials.size == 6
+  for rotation in 1..=5 {
+    rows = exported(design).filter(row => row.rotation == rotation)
+    var pairs = List<Text>()
+    for later in rows {
+      for earlier in rows[..later.position] {
+        if share_a_pixel(earlier, later) { pairs.push("{earlier.label} & {later.label}") }
+      }
+    }
+
+    expect trials[rotation] == ["{rotation}"] + rows[1..].map(row => row.name) + [pairs.join("; ")]
+  }
+}
+
+data WithSetup is Json { setup: Setup }
+
+// Reads a target by the names that a script would use, and writes it as a row of regions.csv.
+fn cells_from_json(rotation: Int, target: json.Node) -> List<Text> {
+  var cells: List<Text> = ["{rotation}", "{target.at("position").int()}"]
+  for name in ["label", "name", "kind"] { cells.push(target.at(name).text()) }
+
+  for rect in ["stimulus", "region"] {
+    for edge in ["left", "top", "right", "bottom"] {
+      cells.push("{target.at(rect).at(edge).int()}")
+    }
+  }
+
+  cells.push(target.at("font_px").opt_int().map(size => "{size}") else "")
+  for name in ["eccentricity_deg", "width_deg", "height_deg"] {
+    cells.push(target.at(name).float().to_fixed(2))
+  }
+
+  cells.push("{target.at("off_screen").bool()}")
+  cells + [target.at("overlaps_with").decode<List<Text>>().join("; ")]
+}
+
+test "the JSON has the setup and every row of the CSV" (setup: Setup, sketches: [Sketch; 5]) {
+  design = sketched(setup, sketches)
+  file = json.parse(Export.everything.contents(design))
+  expect file.root().decode<WithSetup>().setup == setup
+
+  var rows = List<List<Text>>()
+  for rotation in file.at("rotations").items() {
+    for target in rotation.at("targets").items() {
+      rows.push(cells_from_json(rotation.at("rotation").int(), target))
+    }
+  }
+
+  expect rows.size == 30 and rows == table_in(:regions, design)[1..]
 }
