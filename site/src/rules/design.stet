@@ -7,8 +7,11 @@ import ./sight
 pub const max_rings = 6
 
 // With these limits, no ring reaches 90° from the screen's center, where it would leave its plane.
-pub type Radius = Decimal(1) where 0.5 <= it <= 45, "Enter 0.5 to 45 degrees."
-pub type Offset = Decimal(1) where -30 <= it <= 30, "Enter -30 to 30 degrees."
+pub type Radius = Decimal(1) where 0.5 <= it <= 45
+pub const radius_hint = "Enter 0.5 to 45 degrees. Use at most 1 decimal place."
+
+pub type Offset = Decimal(1) where -30 <= it <= 30
+pub const offset_hint = "Enter -30 to 30 degrees. Use at most 1 decimal place."
 
 // The starting point of gaze, in degrees from the screen's center.
 pub data Start { right: Offset = 0, up: Offset = 0 }

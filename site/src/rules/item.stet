@@ -8,12 +8,18 @@ import ./sight
 pub const max_items = 24
 
 pub type ItemId = Int where 1 <= it <= max_items
-pub type Name = Text where not it.is_blank() and it.char_count() <= 40, "Enter 1 to 40 characters."
-pub type Span = Decimal(2) where 0.1 <= it <= 60, "Enter 0.1 to 60 degrees."
-pub type PixelSpan = Int where 1 <= it <= 16_000, "Enter a whole number from 1 to 16000."
+pub type Name = Text where not it.is_blank() and it.char_count() <= 40
+pub const name_hint = "Enter 1 to 40 characters."
+
+pub type Span = Decimal(2) where 0.1 <= it <= 60
+pub const span_hint = "Enter 0.1 to 60 degrees. Use at most 2 decimal places."
+
+pub type PixelSpan = Int where 1 <= it <= 16_000
+pub const pixel_span_hint = "Enter a whole number from 1 to 16000."
 
 // Degrees clockwise from the top of a ring.
-pub type Direction = Decimal(1) where 0 <= it < 360, "Enter 0 to 359.9 degrees."
+pub type Direction = Decimal(1) where 0 <= it < 360
+pub const direction_hint = "Enter 0 to 359.9 degrees. Use at most 1 decimal place."
 
 // A length keeps its value in its own unit wherever the item goes, and so changes in the other.
 pub type Length = degrees(Span) | pixels(PixelSpan)

@@ -1,13 +1,21 @@
 // The equipment: a screen, a participant in front of its center, and an eye tracker.
 import ./pixels { Rect }
 
-pub type Resolution = Int where 100 <= it <= 16_000, "Enter a whole number from 100 to 16000."
-pub type ScreenLength = Decimal(1) where 3 <= it <= 1000, "Enter 3 to 1000 cm."
-pub type Distance = Decimal(1) where 20 <= it <= 1000, "Enter 20 to 1000 cm."
-pub type TrackerError = Decimal(2) where 0 <= it <= 10, "Enter 0 to 10 degrees."
+pub type Resolution = Int where 100 <= it <= 16_000
+pub const resolution_hint = "Enter a whole number from 100 to 16000."
+
+pub type ScreenLength = Decimal(1) where 3 <= it <= 1000
+pub const screen_length_hint = "Enter 3 to 1000 cm. Use at most 1 decimal place."
+
+pub type Distance = Decimal(1) where 20 <= it <= 1000
+pub const distance_hint = "Enter 20 to 1000 cm. Use at most 1 decimal place."
+
+pub type TrackerError = Decimal(2) where 0 <= it <= 10
+pub const tracker_error_hint = "Enter 0 to 10 degrees. Use at most 2 decimal places."
 
 // This is less than the least Distance, so the head can't reach the screen.
-pub type Shift = Decimal(1) where 0 <= it <= 15, "Enter 0 to 15 cm."
+pub type Shift = Decimal(1) where 0 <= it <= 15
+pub const shift_hint = "Enter 0 to 15 cm. Use at most 1 decimal place."
 
 pub data Setup {
   width_px: Resolution = 1920,

@@ -2,10 +2,12 @@
 import browser
 import icons { Icon }
 import ../editor
-import ../rules/item { Item, Length, Place, Shape, Unit }
+import ../rules/item {
+  Item, Length, Place, Shape, Unit, direction_hint, name_hint, pixel_span_hint, span_hint,
+}
 import ../rules/measurement { measurements }
 import ../rules/pixels { Rect }
-import ./field { Field }
+import ./field { Field, explain_refusal }
 
 pub view Inspector(item: Item) {
   position = editor.shown.targets.find_where(target => target.item?.id == item.id) else return
@@ -25,7 +27,7 @@ pub view Inspector(item: Item) {
       "or {measured.stimulus.width()} × {measured.stimulus.height()} px."
     </p>
     <div class="pair">
-      <label>
+      <label on.change={explain_refusal(event, name_hint)}>
         "Name"
         <input
           id="item-name"
@@ -74,10 +76,10 @@ view SizeFields(shape: Shape, on.change: Shape) {
 
 view LengthField(label: Str, length: Length, on.change: Length) {
   match length {
-    :degrees(span) => <Field label={label} unit="°">
+    :degrees(span) => <Field label={label} unit="°" hint={span_hint}>
       <input value={span} on.change={on.change(:degrees(value))}/>
     </Field>
-    :pixels(count) => <Field label={label} unit="px">
+    :pixels(count) => <Field label={label} unit="px" hint={pixel_span_hint}>
       <input value={count} on.change={on.change(:pixels(value))}/>
     </Field>
   }
@@ -93,7 +95,7 @@ view PlaceFields(place: Place, on.change: Place) {
         }
       </select>
     </label>
-    <Field label="Clockwise from top" unit="°">
+    <Field label="Clockwise from top" unit="°" hint={direction_hint}>
       <input value={place.direction} on.change={on.change(Place { ..place, direction: value })}/>
     </Field>
   </div>

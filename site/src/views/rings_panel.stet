@@ -1,7 +1,7 @@
 // The rings and what's on them, and the starting point that they surround.
 import icons { Icon }
 import ../editor { change }
-import ../rules/design { Radius, max_rings, radius_near }
+import ../rules/design { Radius, max_rings, offset_hint, radius_hint, radius_near }
 import ../rules/item { Item, Name, Shape, max_items, usual_box, usual_word }
 import ./field { Field }
 import ./help { Introduction }
@@ -49,7 +49,7 @@ view Ring(ring: Size, radius: Radius) {
       <small>{items.size.with_noun("item", "items")}</small>
     </h2>
     <div class="pair">
-      <Field label="Radius" unit="°">
+      <Field label="Radius" unit="°" hint={radius_hint}>
         <input value={radius} on.change={change(it => it.set_radius(ring, value))}/>
       </Field>
       if editor.design.can_remove_ring(ring) {
@@ -95,10 +95,10 @@ view StartFields() {
   <section>
     <h2><Icon name={icons.locate}/>"Starting point of gaze"</h2>
     <div class="pair">
-      <Field label="Right of center" unit="°">
+      <Field label="Right of center" unit="°" hint={offset_hint}>
         <input value={start.right} on.change={change(it => it.start.right = value)}/>
       </Field>
-      <Field label="Above center" unit="°">
+      <Field label="Above center" unit="°" hint={offset_hint}>
         <input value={start.up} on.change={change(it => it.start.up = value)}/>
       </Field>
     </div>

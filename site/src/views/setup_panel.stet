@@ -1,6 +1,9 @@
 // The fields for the screen, the tracker and the head.
 import icons { Icon }
 import ../editor { change }
+import ../rules/setup {
+  distance_hint, resolution_hint, screen_length_hint, shift_hint, tracker_error_hint,
+}
 import ../rules/sight
 import ./field { Field }
 import ./head_demo { HeadDemo }
@@ -25,20 +28,20 @@ view ScreenFields() {
       <small id="field-of-view">"{across.to_fixed(1)}° × {down.to_fixed(1)}°"</small>
     </h2>
     <div class="pair">
-      <Field label="Screen width" unit="cm">
+      <Field label="Screen width" unit="cm" hint={screen_length_hint}>
         <input value={@setup.width_cm} on.change={change(it => it.setup.width_cm = value)}/>
       </Field>
-      <Field label="Screen height" unit="cm">
+      <Field label="Screen height" unit="cm" hint={screen_length_hint}>
         <input value={@setup.height_cm} on.change={change(it => it.setup.height_cm = value)}/>
       </Field>
-      <Field label="Pixels across" unit="px">
+      <Field label="Pixels across" unit="px" hint={resolution_hint}>
         <input value={@setup.width_px} on.change={change(it => it.setup.width_px = value)}/>
       </Field>
-      <Field label="Pixels down" unit="px">
+      <Field label="Pixels down" unit="px" hint={resolution_hint}>
         <input value={@setup.height_px} on.change={change(it => it.setup.height_px = value)}/>
       </Field>
     </div>
-    <Field label="Viewing distance" unit="cm">
+    <Field label="Viewing distance" unit="cm" hint={distance_hint}>
       <input value={@setup.distance_cm} on.change={change(it => it.setup.distance_cm = value)}/>
     </Field>
     if not @setup.has_square_pixels() {
@@ -52,7 +55,7 @@ view ScreenFields() {
 view TrackerFields() {
   <section>
     <h2><Icon name={icons.crosshair}/>"Tracker"</h2>
-    <Field label="Error, in any direction" unit="°">
+    <Field label="Error, in any direction" unit="°" hint={tracker_error_hint}>
       <input value={@setup.error_degrees} on.change={change(it => it.setup.error_degrees = value)}/>
     </Field>
     <label>
@@ -71,10 +74,10 @@ view HeadFields() {
   <section>
     <h2><Icon name={icons.scan_face}/>"Head shift" <small>"each way, at most"</small></h2>
     <div class="pair">
-      <Field label="Side, up or down" unit="cm">
+      <Field label="Side, up or down" unit="cm" hint={shift_hint}>
         <input value={@setup.sideways_cm} on.change={change(it => it.setup.sideways_cm = value)}/>
       </Field>
-      <Field label="Nearer or farther" unit="cm">
+      <Field label="Nearer or farther" unit="cm" hint={shift_hint}>
         <input value={@setup.lean_cm} on.change={change(it => it.setup.lean_cm = value)}/>
       </Field>
     </div>
