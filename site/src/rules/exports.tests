@@ -45,11 +45,26 @@ test "a word is exported as it was typed, with its font's size" {
 }
 
 test "no two targets have the same label, whatever they're named" {
-  names: List<Name> = ["L", "L", "L #1", "start cross"]
+  names: List<Name> = ["L", "L", "L #1", "start cross", "a & b", "a + b", "a; b"]
   var design = Design(bench, 8)
   for name in names { _ = design.add(name, :word(:pixels(48)), 0) }
 
-  expect Set.of(exported(design).map(row => row.label)).size == 5
+  expect Set.of(exported(design).map(row => row.label)).size == 8
+  expect exported(design)[..8].map(row => row.label).sorted()
+    == ["L #1", "L #1 #3", "L #2", "a + b", "a + b #5", "a, b #7", "start cross", "start cross #4"]
+}
+
+test "a list of overlaps can be split into its labels, whatever the items are named" {
+  name: Name = each("salt & pepper", "wait; go", "and &")
+  var design = Design(bench, 0.5)
+  _ = design.add(name, :word(:pixels(48)), 0)
+  rows = exported(design)
+  expect rows[1].name == name
+  expect rows[0].overlaps_with.split_text("; ").list() == [rows[1].label[..]]
+
+  pairs = table_in(:trials, design)[1][2]
+  expect not pairs.contains("; ")
+  expect pairs.split_text(" & ").list() == ["start cross", rows[1].label[..]]
 }
 
 fn table_in(file: Export, design: Design) -> List<List<Text>> {

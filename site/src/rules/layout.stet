@@ -1,12 +1,12 @@
 // What's on the screen in each rotation, in pixels, and which of it could be confused.
 import ./design { Design }
 import ./item { Item, Shape }
+import ./label { cross_label, item_label }
 import ./margin { Head }
 import ./pixels { Rect }
 import ./rotation
 import ./setup { Setup }
 
-const cross_label = "start cross"
 const cross = Shape.box(:degrees(0.5), :degrees(0.5))
 
 // Something to look at. It's the cross at the starting point if it has no `item`. `still` has the
@@ -118,10 +118,7 @@ pub fn cause(first: Target, second: Target) -> Cause {
   if first.still.overlaps(second.still) { :tracker_error } else { :head_shift }
 }
 
-// Items may share a name, as in a search display, and are then told apart by their numbers.
 pub fn Layout.label(self, position: Int) -> Text {
   item = @targets[position].item else return cross_label
-  is_shared = @targets.count(other => other.item?.name == item.name) > 1
-  looks_like_label = item.name == cross_label or item.name.contains(" #")
-  if is_shared or looks_like_label { "{item.name} #{item.id}" } else { item.name }
+  item_label(item, @targets.count(other => other.item?.name == item.name) > 1)
 }
