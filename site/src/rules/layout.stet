@@ -28,8 +28,18 @@ pub type Layout { pub readonly targets: List<Target>, pub readonly overlaps: Lis
     }
   }
   claim every (a, b) in @overlaps { 0 <= a < b < @targets.size }
+  claim are_different(@targets)
+
+// No item is there twice, and nor is the cross.
+spec fn are_different(targets: [Target]) -> Bool {
+  every b in 0..targets.size {
+    every a in 0..b { targets[a].item?.id != targets[b].item?.id }
+  }
+}
 
 fn Layout.new(take targets: List<Target>) -> Layout {
+  proved require are_different(targets)
+
   Layout { overlaps: pixels.overlapping_pairs(targets.map(target => target.region)), targets }
 }
 
@@ -45,23 +55,47 @@ pub fn layouts(design: Design) -> List<Layout> {
   spec rotations = rotation.rotations(design)
   claim result.size == rotations.size
   claim every index, layout in result { shows(layout, rotations[index]) }
+  claim every layout in result {
+    every target in layout.targets { is_in_place(target, design) }
+  }
 
   rotation.rotations(design).map(items => lay_out(design, items))
 }
 
-spec fn shows(layout: Layout, items: [Item]) -> Bool {
+// The cross comes first, and then each item.
+pub spec fn shows(layout: Layout, items: [Item]) -> Bool {
   layout.targets.size == items.size + 1
+    and layout.targets[0].item is none
     and every index, item in items { layout.targets[index + 1].item == item }
 }
 
+// A target is sized for the place that it has in this rotation, and so is its margin.
+pub spec fn is_in_place(target: Target, design: Design) -> Bool {
+  body = match target.item {
+    some(item) => item.shape.body_at(design.setup, design.point_of(item.place), item.name)
+    none => cross.body_at(design.setup, design.start_point(), "")
+  }
+
+  target.body == body and target.region == margin.region_around(design.setup, body)
+}
+
 pub fn lay_out(design: Design, items: [Item]) -> Layout {
+  proved require every b in 0..items.size {
+    every a in 0..b { items[a].id != items[b].id }
+  }
+
   claim shows(result, items)
+  claim every target in result.targets { is_in_place(target, design) }
 
   setup = design.setup
   var targets: List<Target> = [
     with_margins(setup, none, cross.body_at(setup, design.start_point(), "")),
   ]
-  for item in items {
+  for done, item in items {
+    invariant targets.size == done + 1 and targets[0].item is none
+    invariant every at in 1..targets.size { targets[at].item == items[at - 1] }
+    invariant every target in targets { is_in_place(target, design) }
+
     body = item.shape.body_at(setup, design.point_of(item.place), item.name)
     targets.push(with_margins(setup, item, body))
   }
@@ -120,5 +154,19 @@ pub fn cause(first: Target, second: Target) -> Cause {
 
 pub fn Layout.label(self, position: Int) -> Text {
   item = @targets[position].item else return cross_label
-  item_label(item, @targets.count(other => other.item?.name == item.name) > 1)
+  item_label(item, @has_namesake(item))
+}
+
+fn Layout.has_namesake(self, item: Item) -> Bool {
+  @targets.any(other => other.item?.name == item.name and other.item?.id != item.id)
+}
+
+// A label stands for just one target.
+pub proof fn label_is_unique(layout: Layout, a: Size, b: Size) {
+  require a < layout.targets.size, b < layout.targets.size
+  claim (layout.label(a) == layout.label(b)) == (a == b)
+
+  if a != b and layout.targets[a].item is some(first) and layout.targets[b].item is some(second) {
+    label.labels_differ(first, layout.has_namesake(first), second, layout.has_namesake(second))
+  }
 }

@@ -22,6 +22,19 @@ pub fn rotations(design: Design) -> List<List<Item>> {
     }
   }
 
+  // Every rotation has just the design's items, and changes nothing about one but its place.
+  claim every rotation in result {
+    every item in design.items {
+      any moved in rotation { is_moved(moved, item) }
+    }
+  }
+
+  claim every rotation in result {
+    every moved in rotation {
+      any item in design.items { is_moved(moved, item) }
+    }
+  }
+
   // The first rotation has each item where it was put.
   claim every item in design.items { result[0].has(item) }
 
@@ -33,7 +46,22 @@ pub fn rotations(design: Design) -> List<List<Item>> {
     arrives_once(first, all, home, position)
   }
 
+  prove every steps in 0..count {
+    every home in 0..count { is_moved(all[steps][(home + steps) % count], first[home]) }
+  }
+
+  prove every steps in 0..count {
+    every at in 0..count {
+      came = first[steps_back(at, steps, count)]
+      design.items.has(came) and is_moved(all[steps][at], came)
+    }
+  }
+
   all
+}
+
+pub spec fn is_moved(moved: Item, item: Item) -> Bool {
+  moved == Item { ..item, place: moved.place }
 }
 
 spec fn times_at(all: [List<Item>], id: Int, position: Int) -> Int {
