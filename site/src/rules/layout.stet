@@ -114,6 +114,10 @@ pub fn Layout.confused_with(self, position: Int) -> List<Int> {
     (a != position or result.has(b)) and (b != position or result.has(a))
   }
 
+  claim every other in result {
+    @overlaps.has((position, other)) or @overlaps.has((other, position))
+  }
+
   var others = List<Int>()
   for (first, second) in @overlaps {
     if first == position { others.push(second) }
@@ -125,6 +129,9 @@ pub fn Layout.confused_with(self, position: Int) -> List<Int> {
 
 // Returns the positions of the targets that aren't wholly on the screen. A margin needn't be.
 pub fn Layout.cut_off(self, setup: Setup) -> List<Int> {
+  claim every at, target in @targets { result.has(at) == not setup.screen().covers(target.body) }
+  claim every at in result { 0 <= at < @targets.size }
+
   var positions = List<Int>()
   for position, target in @targets {
     if not setup.screen().covers(target.body) { positions.push(position) }

@@ -2,7 +2,7 @@
 import fields { Fields }
 import ./design { Design }
 import ./item
-import ./layout { Layout, Target }
+import ./layout { Layout, Target, label_is_unique }
 import ./pixels { Rect }
 import ./sight
 
@@ -29,19 +29,56 @@ pub data Measurement {
 pub Measurement is Fields
 
 pub fn measurements(design: Design, layout: Layout) -> List<Measurement> {
-  claim result.size == layout.targets.size
-  claim every at, row in result {
-    row.position == at and row.region == layout.targets[at].region
+  claim describe(result, layout)
+  claim have_own_labels(result)
+  claim report_overlaps(result)
+  claim every row in result {
+    row.off_screen == not design.setup.screen().covers(row.stimulus)
   }
 
-  // If two regions overlap, each one names the other.
-  claim every a, first in result {
-    every b, second in result {
-      if a != b and first.region.overlaps(second.region) { first.overlaps_with.has(second.label) }
-    }
+  rows = List.filled_by(layout.targets.size, position => measure(design, layout, position))
+  prove every a in 0..rows.size {
+    every b in 0..rows.size { (rows[a].label == rows[b].label) == (a == b) }
+  } by {
+    label_is_unique(layout, a, b)
   }
 
-  List.filled_by(layout.targets.size, position => measure(design, layout, position))
+  rows
+}
+
+// There's a row for each position, and it's about the target that's there.
+pub spec fn describe(rows: [Measurement], layout: Layout) -> Bool {
+  rows.size == layout.targets.size and every at, row in rows {
+    row.position == at and row.label == layout.label(at) and is_about(row, layout.targets[at])
+  }
+}
+
+pub spec fn is_about(row: Measurement, target: Target) -> Bool {
+  is_named = match target.item {
+    some(shown) => row.name == shown.name
+      and row.kind == if shown.shape is :box(_, _) { Kind.box } else { Kind.word }
+    none => row.name == "+" and row.kind == :cross
+  }
+
+  is_named and row.stimulus == target.body and row.region == target.region
+}
+
+pub spec fn have_own_labels(rows: [Measurement]) -> Bool {
+  every b in 0..rows.size {
+    every a in 0..b { rows[a].label != rows[b].label }
+  }
+}
+
+// A row names every other row whose region overlaps its own, and nothing else.
+pub spec fn report_overlaps(rows: [Measurement]) -> Bool {
+  every a, row in rows {
+    (every b, other in rows {
+      row.overlaps_with.has(other.label) == (a != b and row.region.overlaps(other.region))
+    })
+      and every named in row.overlaps_with {
+        any other in rows { other.label == named }
+      }
+  }
 }
 
 fn measure(design: Design, layout: Layout, position: Int) -> Measurement {
