@@ -2,8 +2,9 @@
 import csv
 import json { Json }
 import ./design { Design }
+import ./full_set { rows_by_rotation }
 import ./layout { Layout }
-import ./measurement { Measurement, measurements }
+import ./measurement { Measurement }
 import ./pixels { Rect }
 import ./setup { Setup }
 
@@ -14,11 +15,10 @@ pub table Export | label: Str   | file_name: Str {
 }
 
 pub fn Export.contents(self, design: Design) -> Text {
-  layouts = layout.layouts(design)
   match self {
-    :regions => regions_csv(design, layouts)
-    :trials => trials_csv(layouts)
-    :everything => regions_json(design, layouts)
+    :regions => regions_csv(design)
+    :trials => trials_csv(layout.layouts(design))
+    :everything => regions_json(design)
   }
 }
 
@@ -28,11 +28,11 @@ const region_columns: List<Text> = [
   "width_deg", "height_deg", "off_screen", "overlaps_with",
 ]
 
-fn regions_csv(design: Design, layouts: [Layout]) -> Text {
+fn regions_csv(design: Design) -> Text {
   var file = csv_writer()
   file.write_row(region_columns)
-  for index, shown in layouts {
-    for row in measurements(design, shown) { file.write_row(region_cells(index + 1, row)) }
+  for index, rows in rows_by_rotation(design) {
+    for row in rows { file.write_row(region_cells(index + 1, row)) }
   }
 
   file.take_text()
@@ -73,13 +73,10 @@ fn csv_writer() -> csv.Writer { csv.Writer.for_programs(',', line_ending: :lf) }
 data Report is Json { setup: Setup, rotations: List<ReportedRotation> }
 data ReportedRotation { rotation: Int, targets: List<Measurement> }
 
-fn regions_json(design: Design, layouts: [Layout]) -> Text {
+fn regions_json(design: Design) -> Text {
   var report = Report { setup: design.setup, rotations: [] }
-  for index, shown in layouts {
-    report.rotations.push(ReportedRotation {
-      rotation: index + 1,
-      targets: measurements(design, shown),
-    })
+  for index, rows in rows_by_rotation(design) {
+    report.rotations.push(ReportedRotation { rotation: index + 1, targets: rows })
   }
 
   json.pretty(json.encode(report))

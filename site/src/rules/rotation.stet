@@ -64,7 +64,7 @@ pub spec fn is_moved(moved: Item, item: Item) -> Bool {
   moved == Item { ..item, place: moved.place }
 }
 
-spec fn times_at(all: [List<Item>], id: Int, position: Int) -> Int {
+pub spec fn times_at(all: [List<Item>], id: Int, position: Int) -> Int {
   all.count(rotation => rotation.get(position)?.id == id)
 }
 

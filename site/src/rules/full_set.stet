@@ -1,0 +1,93 @@
+// The rows for a full set of rotations, which regions.csv and regions.json are written from.
+import ./design { Design }
+import ./item { Item }
+import ./label { item_label }
+import ./layout { Layout, is_in_place, label_is_unique, shows }
+import ./measurement { Measurement, describe, have_own_labels, measurements, report_overlaps }
+import ./rotation { is_moved }
+
+pub fn rows_by_rotation(design: Design) -> List<List<Measurement>> {
+  spec count = design.items.size
+  claim result.size == count and every rows in result { rows.size == count + 1 }
+  claim every index, rows in result { describe(rows, layout.layouts(design)[index]) }
+  claim every rows in result { have_own_labels(rows) and report_overlaps(rows) }
+
+  // Each item's label takes each position exactly once, and always comes with that item's name.
+  claim every item in design.items {
+    every position in 1..=count { times_listed(result, label_in(design, item), position) == 1 }
+  }
+
+  claim every item in design.items {
+    every rows in result {
+      every row in rows {
+        if row.label == label_in(design, item) { row.name == item.name }
+      }
+    }
+  }
+
+  spec rotations = rotation.rotations(design)
+  layouts = layout.layouts(design)
+  all = layouts.map(shown => measurements(design, shown))
+  prove every item in design.items {
+    every index in 0..count {
+      every at in 0..count {
+        (all[index][at + 1].label == label_in(design, item)) == (rotations[index][at].id == item.id)
+      }
+    }
+  } by {
+    label_follows_item(design, rotations[index], layouts[index], item, at)
+  }
+
+  prove every item in design.items {
+    every position in 1..=count { times_listed(all, label_in(design, item), position) == 1 }
+  } by {
+    counts_agree(all, label_in(design, item), rotations, item.id, position)
+  }
+
+  all
+}
+
+// This depends on no rotation, so an item has the same label in all of them.
+spec fn label_in(design: Design, item: Item) -> [u8] {
+  item_label(item, design.items.any(other => other.name == item.name and other.id != item.id))
+}
+
+spec fn times_listed(all: [List<Measurement>], label: [u8], position: Int) -> Int {
+  all.count(rows => 0 <= position < rows.size and rows[position].label == label)
+}
+
+proof fn label_follows_item(design: Design, items: [Item], shown: Layout, item: Item, at: Int) {
+  require shows(shown, items), design.items.has(item), 0 <= at < items.size
+  require every own in design.items {
+    any moved in items { is_moved(moved, own) }
+  }
+
+  require every moved in items {
+    any own in design.items { is_moved(moved, own) }
+  }
+
+  claim (shown.label(at + 1) == label_in(design, item)) == (items[at].id == item.id)
+
+  if items.find_where(moved => is_moved(moved, item)) is some(found) {
+    prove shown.label(found + 1) == label_in(design, item)
+    label_is_unique(shown, at + 1, found + 1)
+  }
+}
+
+proof fn counts_agree(
+  all: [List<Measurement>],
+  label: [u8],
+  rotations: [List<Item>],
+  id: Int,
+  position: Int,
+) {
+  require all.size == rotations.size, position >= 1
+  require every index, rows in all {
+    (position < rows.size and rows[position].label == label)
+      == (rotations[index].get(position - 1)?.id == id)
+  }
+
+  claim times_listed(all, label, position) == rotation.times_at(rotations, id, position - 1)
+
+  if all.size > 0 { counts_agree(all[1..], label, rotations[1..], id, position) }
+}
