@@ -15,10 +15,17 @@ pub table Export | label: Str   | file_name: Str {
 }
 
 pub fn Export.contents(self, design: Design) -> Text {
+  // Each file reads back as the whole of its table or its report.
+  claim match self {
+    :regions => reads_as(result, region_table(rows_by_rotation(design)))
+    :trials => reads_as(result, trial_table(layout.layouts(design)))
+    :everything => json.means(result, report(design.setup, rows_by_rotation(design)))
+  }
+
   match self {
-    :regions => regions_csv(design)
-    :trials => trials_csv(layout.layouts(design))
-    :everything => regions_json(design)
+    :regions => csv_text(region_table(rows_by_rotation(design)))
+    :trials => csv_text(trial_table(layout.layouts(design)))
+    :everything => json.pretty(json.encode(report(design.setup, rows_by_rotation(design))))
   }
 }
 
@@ -28,17 +35,48 @@ const region_columns: List<Text> = [
   "width_deg", "height_deg", "off_screen", "overlaps_with",
 ]
 
-fn regions_csv(design: Design) -> Text {
-  var file = csv_writer()
-  file.write_row(region_columns)
-  for index, rows in rows_by_rotation(design) {
-    for row in rows { file.write_row(region_cells(index + 1, row)) }
+fn region_table(rotations: [List<Measurement>]) -> List<List<Text>> {
+  // After the heading, there's a line for every row of every rotation, and no other.
+  claim result.size == 1 + rotations.sum(rows => rows.size) and result[0] == region_columns
+  claim every index, rows in rotations {
+    every row in rows {
+      any line in result { is_region_line(line, index + 1, row) }
+    }
   }
 
-  file.take_text()
+  claim every line in result { line.size == region_columns.size }
+
+  var lines: List<List<Text>> = [region_columns]
+  for index, rows in rotations {
+    for row in rows { lines.push(region_cells(index + 1, row)) }
+  }
+
+  lines
+}
+
+spec fn is_region_line(line: [Text], rotation: Int, row: Measurement) -> Bool {
+  line.size == 19
+    and line[0].to_int() == rotation
+    and line[1].to_int() == row.position
+    and line[2] == row.label
+    and line[3] == row.name
+    and are_edges(line[5..9], row.stimulus)
+    and are_edges(line[9..13], row.region)
+    and line[18] == row.overlaps_with.join("; ")
+}
+
+// Each edge reads as a whole number.
+spec fn are_edges(cells: [Text], rect: Rect) -> Bool {
+  cells.size == 4
+    and cells[0].to_int() == rect.left
+    and cells[1].to_int() == rect.top
+    and cells[2].to_int() == rect.right
+    and cells[3].to_int() == rect.bottom
 }
 
 fn region_cells(rotation: Int, row: Measurement) -> List<Text> {
+  claim is_region_line(result, rotation, row)
+
   var cells: List<Text> = ["{rotation}", "{row.position}", row.label, row.name, row.kind.name]
   cells += edges(row.stimulus) + edges(row.region)
   cells.push(row.font_px.map(size => "{size}") else "")
@@ -50,34 +88,84 @@ fn edges(rect: Rect) -> List<Text> {
   ["{rect.left}", "{rect.top}", "{rect.right}", "{rect.bottom}"]
 }
 
-fn trials_csv(layouts: [Layout]) -> Text {
-  var file = csv_writer()
+fn trial_table(layouts: [Layout]) -> List<List<Text>> {
+  claim result.size == 1 + layouts.size and every line in result { line.size > 0 }
+  claim every index, shown in layouts { is_trial_line(result[index + 1], index + 1, shown) }
+
   positions = List.filled_by(layouts.size, index => "position_{index + 1}")
-  file.write_row(["rotation"] + positions + ["overlaps"])
-  for index, shown in layouts {
-    file.write_cell("{index + 1}")
-    for target in shown.targets { file.write_cell(target.item?.name else continue) }
-    file.write_cell(
-      shown.overlaps.map(((a, b)) => "{shown.label(a)} & {shown.label(b)}").join("; ")
-    )
-    file.end_row()
+  var lines: List<List<Text>> = [["rotation"] + positions + ["overlaps"]]
+  for index, shown in layouts { lines.push(trial_cells(index + 1, shown)) }
+
+  lines
+}
+
+// A line names the item in each position, and ends with all of the rotation's overlaps.
+spec fn is_trial_line(line: [Text], rotation: Int, shown: Layout) -> Bool {
+  line.size == shown.targets.size + 1
+    and line[0].to_int() == rotation
+    and (every at in 1..shown.targets.size { shown.targets[at].item?.name == line[at] })
+    and line.last() == named_overlaps(shown).join("; ")
+}
+
+fn trial_cells(rotation: Int, shown: Layout) -> List<Text> {
+  claim is_trial_line(result, rotation, shown)
+
+  var cells: List<Text> = ["{rotation}"]
+  for at, target in shown.targets {
+    invariant cells.size == max(at, 1) and cells[0] == "{rotation}"
+    invariant every done in 1..at { shown.targets[done].item?.name == cells[done] }
+
+    cells.push(target.item?.name else continue)
+  }
+
+  cells + [named_overlaps(shown).join("; ")]
+}
+
+fn named_overlaps(shown: Layout) -> List<Text> {
+  claim result.size == shown.overlaps.size
+  claim every index, (a, b) in shown.overlaps {
+    result[index] == "{shown.label(a)} & {shown.label(b)}"
+  }
+
+  shown.overlaps.map(((a, b)) => "{shown.label(a)} & {shown.label(b)}")
+}
+
+spec fn reads_as(text: Str, lines: [List<Text>]) -> Bool {
+  csv.is_written_table(text, lines, ',', false)
+}
+
+fn csv_text(lines: [List<Text>]) -> Text {
+  proved require every line in lines { line.size > 0 }
+  claim reads_as(result, lines)
+
+  // A writer for spreadsheets would put a quote before a word such as "-ing", and the experiment
+  // would then show it.
+  var file = csv.Writer.for_programs(',', line_ending: :lf)
+  for done, line in lines {
+    invariant not file.escapes_formulas() and file.separator_byte() == ','
+    invariant csv.is_written_table(file.pending_text(), lines[..done], ',', false)
+
+    spec before = file.pending_text()
+    file.write_row(line)
+    proof csv.written_table_grows(file.pending_text(), before, lines, done, file)
   }
 
   file.take_text()
 }
 
-// A writer for spreadsheets would put a quote before a word such as "-ing", and the experiment
-// would then show it.
-fn csv_writer() -> csv.Writer { csv.Writer.for_programs(',', line_ending: :lf) }
-
 data Report is Json { setup: Setup, rotations: List<ReportedRotation> }
 data ReportedRotation { rotation: Int, targets: List<Measurement> }
 
-fn regions_json(design: Design) -> Text {
-  var report = Report { setup: design.setup, rotations: [] }
-  for index, rows in rows_by_rotation(design) {
-    report.rotations.push(ReportedRotation { rotation: index + 1, targets: rows })
+fn report(setup: Setup, rotations: [List<Measurement>]) -> Report {
+  claim result.setup == setup and result.rotations.size == rotations.size
+  claim every index, reported in result.rotations {
+    reported.rotation == index + 1 and reported.targets == rotations[index]
   }
 
-  json.pretty(json.encode(report))
+  var numbered = List<ReportedRotation>()
+  for index, targets in rotations {
+    numbered.push(ReportedRotation { rotation: index + 1, targets })
+  }
+
+  Report { setup, rotations: numbered }
 }

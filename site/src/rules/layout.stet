@@ -28,7 +28,11 @@ pub type Layout { pub readonly targets: List<Target>, pub readonly overlaps: Lis
     }
   }
   claim every (a, b) in @overlaps { 0 <= a < b < @targets.size }
-  claim are_different(@targets)
+  claim starts_with_cross(@targets) and are_different(@targets)
+
+spec fn starts_with_cross(targets: [Target]) -> Bool {
+  targets.size > 0 and targets[0].item is none
+}
 
 // No item is there twice, and nor is the cross.
 spec fn are_different(targets: [Target]) -> Bool {
@@ -38,7 +42,7 @@ spec fn are_different(targets: [Target]) -> Bool {
 }
 
 fn Layout.new(take targets: List<Target>) -> Layout {
-  proved require are_different(targets)
+  proved require starts_with_cross(targets) and are_different(targets)
 
   Layout { overlaps: pixels.overlapping_pairs(targets.map(target => target.region)), targets }
 }
