@@ -7,11 +7,20 @@ import ./setup { TrackerError }
 // Returns the largest tracker error at which no regions overlap, in any rotation. Returns none if
 // some overlap even with a perfect tracker.
 pub fn tolerated_error(design: Design) -> TrackerError? {
+  claim match result {
+    some(error) =>
+      stay_apart(design, error) and (error == 10 or not stay_apart(design, error + 0.01))
+    none => not stay_apart(design, 0)
+  }
+
   if not tolerates(design, 0) { return none }
 
   // Regions only grow with the error, so the answer can be found by halves, in hundredths.
   var safe = 0, too_much = 1001
   while too_much - safe > 1 {
+    invariant 0 <= safe < too_much <= 1001 and stay_apart(design, TrackerError.units(safe))
+    invariant too_much == 1001 or not stay_apart(design, TrackerError.units(too_much))
+
     middle = (safe + too_much) / 2
     if tolerates(copy design, TrackerError.units(middle)) {
       safe = middle
@@ -23,6 +32,12 @@ pub fn tolerated_error(design: Design) -> TrackerError? {
   TrackerError.units(safe)
 }
 
+spec fn stay_apart(design: Design, error: TrackerError) -> Bool {
+  var tried = design
+  tried.setup.error_degrees = error
+  every items in rotation.rotations(tried) { layout.lay_out(tried, items).overlaps.is_empty() }
+}
+
 fn tolerates(take design: Design, error: TrackerError) -> Bool {
   design.setup.error_degrees = error
   rotation.rotations(design).all(items => layout.lay_out(design, items).overlaps.is_empty())
@@ -30,7 +45,16 @@ fn tolerates(take design: Design, error: TrackerError) -> Bool {
 
 // Looks for the smallest resizing of all the rings that clears every rotation. If there's none, it
 // tries again with each ring's items spaced evenly.
-pub fn repaired(design: Design) -> Design? { resized(design) else resized(evenly_spaced(design)) }
+pub fn repaired(design: Design) -> Design? {
+  // A design that's said to fit really does, and on the same equipment.
+  claim if result is some(mended) {
+    mended.setup == design.setup and every items in rotation.rotations(mended) {
+      layout.lay_out(mended, items).is_clear(design.setup)
+    }
+  }
+
+  resized(design) else resized(evenly_spaced(design))
+}
 
 fn resized(design: Design) -> Design? {
   // Each step moves the widest ring by a tenth of a degree, and the others in proportion.

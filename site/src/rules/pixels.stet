@@ -63,9 +63,17 @@ pub fn overlapping_pairs(rects: [Rect]) -> List<(Int, Int)> {
 
   claim every (a, b) in result { 0 <= a < b < rects.size and rects[a].overlaps(rects[b]) }
 
+  // None is listed twice, so the list's size is the number of overlaps.
+  claim every later in 0..result.size {
+    every earlier in 0..later { result[earlier] != result[later] }
+  }
+
   var pairs = List<(Int, Int)>()
   for second in 0..rects.size {
+    invariant every (_, b) in pairs { b < second }
+
     for first in 0..second {
+      invariant every (a, b) in pairs { b < second or (b == second and a < first) }
       invariant every a in 0..first {
         if rects[a].overlaps(rects[second]) { pairs.has((a, second)) }
       }
