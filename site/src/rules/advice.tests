@@ -42,6 +42,19 @@ test "items in one place are spread out" {
   expect repaired(design) == spread
 }
 
+test "a repair scales every ring, and spreads out the items on any of them" {
+  var design = lone_box(1, 3)
+  design.add_ring(9)
+  for _ in 0..2 { _ = design.add("outer", usual_box, 1) }
+
+  design.move(3, Place { ring: 1, direction: 0 })
+  mended = try repaired(design)
+
+  // The inner ring needs 4.3°, and 12.8 is the first radius whose third rounds to that.
+  expect mended.rings.map(radius => F64(radius)) == [4.3, 12.8]
+  expect mended.items_on(1).map(it => F64(it.place.direction)) == [0.0, 180.0]
+}
+
 test "a repair clears every rotation, and only moves things" (a: Sketch, b: Sketch, c: Sketch) {
   design = sketched(Setup {}, [a, b, c])
   mended = repaired(design) else return

@@ -31,6 +31,12 @@ pub type Design {
 
 pub Design is Json
 
+pub proof fn items_are_limited(design: Design) {
+  claim design.items.size <= max_items
+
+  pigeonhole_in_range(design.items, item => item.id, 1, max_items + 1)
+}
+
 pub fn Design.new(setup: Setup, radius: Radius) -> Design {
   Design { setup, start: Start {}, rings: [radius], items: [] }
 }
@@ -120,6 +126,12 @@ pub fn Design.can_remove_ring(self, ring: Size) -> Bool {
 }
 
 pub fn Design.remove_ring(edit self, ring: Size) {
+  // No item is lost, or ends up at another distance from the cross.
+  claim @items.size == old @items.size
+  claim every index, item in @items {
+    @rings[item.place.ring] == (old @rings)[(old @items)[index].place.ring]
+  }
+
   if not @can_remove_ring(ring) { return }
   _ = @rings.remove(ring)
   for edit item in @items {

@@ -39,6 +39,18 @@ test "only an empty ring can be removed, and the items stay where they are" {
   expect design.rings.size == 1 and design.point_of(design.items[0].place).y.is_near(-50.0, 1e-9)
 }
 
+test "a design takes six rings, and removing one moves no item" {
+  var design = Design(bench, 1)
+  for radius in 2..=7 { design.add_ring(radius_near(F64(radius))) }
+
+  expect design.rings.size == 6
+  for ring in [0, 1, 3, 5] { _ = design.add("box", usual_box, ring) }
+
+  design.remove_ring(2)
+  expect design.rings.size == 5
+  expect design.items.map(item => F64(design.rings[item.place.ring])) == [1.0, 2.0, 4.0, 6.0]
+}
+
 test "a design reads back as it was saved" (setup: Setup, sketches: List<Sketch>) {
   design = sketched(setup, sketches)
   expect json.try_decode<Design>(json.encode(design)) == design

@@ -51,4 +51,18 @@ test "a word's width is rounded up, so that its last letter fits" {
   expect Shape.word(:pixels(41)).body_at(bench, middle, "cat").width() == 62
 }
 
+test "a word's font is the largest whose letters fit" (height: PixelSpan) {
+  body = Shape.word(:pixels(height)).body_at(bench, middle, "candlewick")
+
+  // Ten letters of Courier are six times as wide as its size.
+  expect 6 * font_size(body) <= body.width() < 6 * (font_size(body) + 1)
+}
+
+test "a word keeps its height when its unit is changed" {
+  // 2 atan(37.5 / hypot(2000, 800)) is 1.9947°.
+  body = Shape.word(:degrees(2)).body_at(bench, aside, "pear")
+  expect usual_word.in_unit(:pixels, bench, body) == :word(:pixels(75))
+  expect usual_word.in_unit(:degrees, bench, body) == :word(:degrees(1.99))
+}
+
 expect direction_near(359.97) == 0 and direction_near(-15.0) == 345

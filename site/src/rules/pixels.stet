@@ -13,6 +13,9 @@ pub fn Rect.center(self) -> (F64, F64) { (F64(@left + @right) / 2.0, F64(@top + 
 pub fn Rect.has(self, x: Int, y: Int) -> Bool { @left <= x < @right and @top <= y < @bottom }
 
 pub fn Rect.covers(self, other: Rect) -> Bool {
+  // It has the other's first pixel and its last, and so all of them.
+  claim result == (@has(other.left, other.top) and @has(other.right - 1, other.bottom - 1))
+
   @left <= other.left and other.right <= @right and @top <= other.top and other.bottom <= @bottom
 }
 

@@ -18,3 +18,9 @@ test "on any screen, the last pixel ends at the corner" (setup: Setup) {
   point = setup.point_at(F64(setup.width_px), F64(setup.height_px))
   expect point.x.is_near(corner.x, 1e-9) and point.y.is_near(corner.y, 1e-9)
 }
+
+test "something may fill the screen, but not go a pixel past any edge" {
+  expect old_mode.screen().covers(Rect { left: 0, top: 0, right: 1024, bottom: 768 })
+  (x, y) = each((-1, 0), (1, 0), (0, -1), (0, 1))
+  expect not old_mode.screen().covers(Rect { left: x, top: y, right: 1024 + x, bottom: 768 + y })
+}
