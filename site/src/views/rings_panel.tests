@@ -1,5 +1,5 @@
 import test_tabs { css, in_row, open_tab }
-import ../page_helpers { enter, open_bench, rect_of }
+import ../page_helpers { enter, open_bench, open_two_boxes, rect_of }
 
 with test_tabs
 
@@ -85,4 +85,13 @@ test "a word is added to the second ring, and follows that ring's radius" {
 
   // Its four letters are 30 pixels each, and 2000 tan(14°) is 498.7.
   expect rect_of(tab, seventh_body) == "940 71 120 60"
+}
+
+test "the selected item is measured in the rotation that's shown" {
+  tab = open_two_boxes()
+  tab.click("Edit wide")
+  tab.click("Rotation 2")
+
+  // Beside the center, its width is atan(397 / 2000) - atan(95 / 2000).
+  expect tab.texts(css("#measured")) == ["Here it's 8.51° × 2.84°, or 302 × 100 px."]
 }

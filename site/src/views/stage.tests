@@ -1,5 +1,5 @@
 import test_tabs { css }
-import ../page_helpers { open_two_boxes, rect_of }
+import ../page_helpers { enter, open_two_boxes, rect_of }
 
 with test_tabs
 
@@ -13,8 +13,24 @@ test "the ring and the scale of degrees are drawn where they belong" {
   expect x.is_near(1727.9, 0.1)
 }
 
+test "the ring is drawn around the cross, wherever that is" {
+  tab = open_two_boxes()
+  enter(tab, "Right of center °", "10")
+
+  // 2000 tan(17°) is 611.5, and 2000 tan(3°) is 104.8.
+  outline = try tab.attribute(css(".ring .outline"), "points")
+  expect outline.contains(" 1611.5,600.0 ") and outline.contains(" 1104.8,600.0 ")
+}
+
 test "each thumbnail shows its own rotation" {
   tab = open_two_boxes()
   expect rect_of(tab, "[aria-label='Rotation 1'] .tint-1") == "849 304 302 100"
   expect rect_of(tab, "[aria-label='Rotation 2'] .tint-1") == "1095 550 302 100"
+}
+
+test "each thumbnail shows its own overlaps" {
+  tab = open_two_boxes()
+  enter(tab, "Side, up or down cm", "1.2")
+  expect tab.count(css("[aria-label='Rotation 1'] .overlap")) == 0
+  expect rect_of(tab, "[aria-label='Rotation 2'] .overlap") == "1047 544 10 113"
 }

@@ -36,6 +36,19 @@ test "an item that runs off the screen is named" {
   expect tab.texts(css(".problems li")) == ["wide runs off the screen"]
 }
 
+test "an item that runs off the screen in a rotation that isn't shown gets every warning" {
+  // The top position is now 45 pixels from the edge, which is room for "small" but not for "wide".
+  tab = open_two_boxes()
+  enter(tab, "Radius °", "15.5")
+  tab.click("Rotation 2")
+  expect tab.texts(css(".verdict.faulty strong"))
+    == ["Something runs off the screen in 1 of 2 rotations"]
+  expect tab.texts(css(".filmstrip .faulty")) == ["Rotation 1"]
+  expect tab.is_visible("See rotation 1") and tab.is_visible("Find rings that fit")
+  tab.click("Export")
+  expect tab.has_text(css("dialog .alert"), "runs off the screen")
+}
+
 test "the first example can be mended with one click, and that can be undone" {
   tab = open_tab("/")
   tab.click("Find rings that fit")
