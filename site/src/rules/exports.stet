@@ -142,7 +142,7 @@ fn csv_text(lines: [List<Text>]) -> Text {
   // would then show it.
   var file = csv.Writer.for_programs(',', line_ending: :lf)
   for done, line in lines {
-    invariant not file.escapes_formulas() and file.separator_byte() == ','
+    // What's been written so far reads back as the lines that are done.
     invariant csv.is_written_table(file.pending_text(), lines[..done], ',', false)
 
     spec before = file.pending_text()

@@ -69,6 +69,7 @@ proof fn label_follows_item(design: Design, items: [Item], shown: Layout, item: 
   claim (shown.label(at + 1) == label_in(design, item)) == (items[at].id == item.id)
 
   if items.find_where(moved => is_moved(moved, item)) is some(found) {
+    // The item has its label wherever it has moved to, so no other position can.
     prove shown.label(found + 1) == label_in(design, item)
     label_is_unique(shown, at + 1, found + 1)
   }

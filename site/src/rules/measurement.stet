@@ -43,6 +43,13 @@ pub fn measurements(design: Design, layout: Layout) -> List<Measurement> {
     label_is_unique(layout, a, b)
   }
 
+  // A label stands for one position, so a row names just the positions that it's confused with.
+  prove every a in 0..rows.size {
+    every b in 0..rows.size {
+      rows[a].overlaps_with.has(rows[b].label) == layout.confused_with(a).has(b)
+    }
+  }
+
   rows
 }
 

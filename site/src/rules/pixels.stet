@@ -73,8 +73,6 @@ pub fn overlapping_pairs(rects: [Rect]) -> List<(Int, Int)> {
 
   var pairs = List<(Int, Int)>()
   for second in 0..rects.size {
-    invariant every (_, b) in pairs { b < second }
-
     for first in 0..second {
       invariant every (a, b) in pairs { b < second or (b == second and a < first) }
       invariant every a in 0..first {
