@@ -108,3 +108,10 @@ test "some report comes near each edge of the region" (scene: Scene) {
   expect reports.any(((_, y)) => y < F64(region.top) + 1.2)
   expect reports.any(((_, y)) => y > F64(region.bottom) - 1.2)
 }
+
+// The search for the error that a layout tolerates relies on this.
+test "on any screen, a region never shrinks as the error grows" (setup: Setup, scene: Scene) {
+  less = Setup { ..setup, error_degrees: min(setup.error_degrees, scene.setup().error_degrees) }
+  more = Setup { ..setup, error_degrees: max(setup.error_degrees, scene.setup().error_degrees) }
+  expect region_around(more, scene.body()).covers(region_around(less, scene.body()))
+}
