@@ -25,6 +25,14 @@ Pixels count from 0 at the top left, and `right` and `bottom` are just outside. 
 outward, and aren't cut off at the screen's edge. Position 0 is the cross, which is 0.5° wide and
 doesn't rotate. The CSV has names just as they were typed, so import them into a spreadsheet as text.
 
+Overlaps are listed by *label*, with `;` between them, and `&` between the two of a pair. A label is
+usually the item's name. If that's shared or could be misread, it gets the item's number, as in
+`L #2`, and a `;` or `&` in it becomes `,` or `+`. The positions in trials.csv have names, so to tell
+two items of one name apart, look up the same rotation and position in regions.csv.
+
+An entry that's refused changes nothing, and a notice says what the field takes. A field that's left
+blank just goes back to its value.
+
 ## What it takes for granted
 
 - The screen is flat, and the eye is straight in front of its center at calibration.
@@ -41,24 +49,44 @@ doesn't rotate. The CSV has names just as they were typed, so import them into a
 ## The rules, and how they're checked
 
 **Visual angles account for how far an object is from the screen's center.** This is only tested,
-against the law of cosines and answers worked out by hand.
+against the law of cosines and answers worked out by hand. The tests follow words and boxes from the
+degrees that are entered to their rows, on generated screens whose pixels needn't be square. It's
+proved that each rotation works out an item's rectangle at the place that it has there, but not that
+the formula is right.
 
-**Exported regions use whole pixels.** Their edges are integers, by their type. It's proved that a
-region contains its item. The margin's size is only tested: a separate model traces single lines of
-sight, none of which may land outside the region, and some of which have to come near each edge.
+**Exported regions use whole pixels.** It's proved that each edge in regions.csv and regions.json
+reads back as the integer that was worked out, and that a region contains its item. The margin's size
+is only tested: a separate model traces single lines of sight, none of which may land outside the
+region, and some of which have to come near each edge.
 
-**Overlapping regions are always reported.** It's proved that a rotation lists two regions as
-overlapping exactly when they share a pixel, and that the two then name each other in the rows that
-regions.csv and regions.json are made from. It's also proved that a rotation counts as clear exactly
-when nothing overlaps and every item is on the screen.
+**Overlapping regions are always reported.** It's proved that:
 
-**Across a full set of rotations, each item takes each position exactly once.** That's proved. It's
-also proved that a position is the same place on the same ring in every rotation, that none has an
-item twice, and that the first has each item where you put it. Turning places into pixels is only
-tested.
+- A rotation lists two regions as overlapping exactly when they share a pixel.
+- In regions.csv and regions.json, a row names every target that it overlaps, and no other.
+- trials.csv lists every overlap of every rotation, and no other.
+- No two targets in a rotation have the same label, and no label has a `;` or an `&`.
+- A rotation counts as clear exactly when nothing overlaps and everything is on the screen.
 
-Writing the files is only tested, by reading them back. So are the largest error that a layout
-tolerates, the search for rings that fit, and all that the page shows and does.
+**Across a full set of rotations, each item takes each position exactly once.** That's proved, and so
+is the rest of the way to the files:
+
+- A position is the same place on the same ring in every rotation. No rotation has an item twice, or
+  changes its name or the size that you gave it, and the first has each item where you put it.
+- regions.csv and regions.json have a row for each position of each rotation, with the name, label
+  and rectangles of what's there. An item's label is in each position exactly once.
+- trials.csv has a line for each rotation, which names the item in each position.
+
+**The page's advice holds.** It's proved that no regions overlap at the error that a layout is said
+to tolerate, and that some do at 0.01° more, unless it's the limit of 10°. That a smaller error is
+safe too is only tested. It's proved that a layout from **Find rings that fit** is clear in every
+rotation. That the search finds one, and only moves things, is only tested.
+
+**A layout has up to 24 items and 6 rings.** It's proved that no edit breaks this. A layout that's
+opened, or read from the browser's storage, is checked at run time, and so is each entry's range.
+
+The proofs are about calls that return, and stop at the text of each file. Only tests cover the CSV
+headings, the degrees and `font_px` in a row, and the cells for `kind` and `off_screen` in
+regions.csv. All that the page shows and does is only tested, including its downloads and notices.
 
 ## The code
 
