@@ -106,6 +106,14 @@ test "the trial list has every overlap of every rotation" (setup: Setup, sketche
   }
 }
 
+test "the trial list tells apart two items of one name" {
+  var design = Design(bench, 8)
+  _ = design.add("candle", :box(:pixels(100), :pixels(100)), 0)
+  _ = design.add("candle", :word(:pixels(48)), 0)
+  trials = table_in(:trials, design)
+  expect trials[1][1..] != trials[2][1..]
+}
+
 data WithSetup is Json { setup: Setup }
 
 // Reads a target by the names that a script would use, and writes it as a row of regions.csv.
