@@ -99,12 +99,15 @@ fn trial_table(layouts: [Layout]) -> List<List<Text>> {
   lines
 }
 
-// A line names the item in each position, and ends with all of the rotation's overlaps.
+// A line has the name in each position, all of the rotation's overlaps, and then the label in each
+// position. Only a label stands for just one item.
 spec fn is_trial_line(line: [Text], rotation: Int, shown: Layout) -> Bool {
-  line.size == shown.targets.size + 1
+  count = shown.targets.size
+  line.size == 2 * count
     and line[0].to_int() == rotation
-    and (every at in 1..shown.targets.size { shown.targets[at].item?.name == line[at] })
-    and line.last() == named_overlaps(shown).join("; ")
+    and (every at in 1..count { shown.targets[at].item?.name == line[at] })
+    and line[count] == named_overlaps(shown).join("; ")
+    and every at in 1..count { line[count + at] == shown.label(at) }
 }
 
 fn trial_cells(rotation: Int, shown: Layout) -> List<Text> {
