@@ -27,8 +27,8 @@ doesn't rotate. The CSV has names just as they were typed, so import them into a
 
 Overlaps are listed by *label*, with `;` between them, and `&` between the two of a pair. A label is
 usually the item's name. If that's shared or could be misread, it gets the item's number, as in
-`L #2`, and a `;` or `&` in it becomes `,` or `+`. The positions in trials.csv have names, so to tell
-two items of one name apart, look up the same rotation and position in regions.csv.
+`L #2`, and a `;` or `&` in it becomes `,` or `+`. trials.csv has the name in each position, as
+`position_1`, and its label, as `label_1`.
 
 An entry that's refused changes nothing, and a notice says what the field takes. A field that's left
 blank just goes back to its value.
@@ -74,7 +74,7 @@ is the rest of the way to the files:
   changes its name or the size that you gave it, and the first has each item where you put it.
 - regions.csv and regions.json have a row for each position of each rotation, with the name, label
   and rectangles of what's there. An item's label is in each position exactly once.
-- trials.csv has a line for each rotation, which names the item in each position.
+- trials.csv has a line for each rotation, with the name and label of the item in each position.
 
 **The page's advice holds.** It's proved that no regions overlap at the error that a layout is said
 to tolerate, and that some do at 0.01° more, unless it's the limit of 10°. That a smaller error is

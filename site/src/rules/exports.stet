@@ -93,7 +93,8 @@ fn trial_table(layouts: [Layout]) -> List<List<Text>> {
   claim every index, shown in layouts { is_trial_line(result[index + 1], index + 1, shown) }
 
   positions = List.filled_by(layouts.size, index => "position_{index + 1}")
-  var lines: List<List<Text>> = [["rotation"] + positions + ["overlaps"]]
+  labels = List.filled_by(layouts.size, index => "label_{index + 1}")
+  var lines: List<List<Text>> = [["rotation"] + positions + ["overlaps"] + labels]
   for index, shown in layouts { lines.push(trial_cells(index + 1, shown)) }
 
   lines
@@ -121,7 +122,8 @@ fn trial_cells(rotation: Int, shown: Layout) -> List<Text> {
     cells.push(target.item?.name else continue)
   }
 
-  cells + [named_overlaps(shown).join("; ")]
+  labels = List.filled_by(shown.targets.size - 1, index => shown.label(index + 1))
+  cells + [named_overlaps(shown).join("; ")] + labels
 }
 
 fn named_overlaps(shown: Layout) -> List<Text> {

@@ -77,9 +77,9 @@ test "a word that covers the cross and a box is reported with both" {
   _ = design.add("pear", :box(:pixels(20), :pixels(20)), 0)
   design.move(1, Place { ring: 0, direction: 90 })
   expect Export.trials.contents(design).lines() == [
-    "rotation,position_1,position_2,overlaps",
-    "1,candle,pear,start cross & candle; candle & pear",
-    "2,pear,candle,start cross & candle; pear & candle",
+    "rotation,position_1,position_2,overlaps,label_1,label_2",
+    "1,candle,pear,start cross & candle; candle & pear,candle,pear",
+    "2,pear,candle,start cross & candle; pear & candle,pear,candle",
   ]
 
   // Its center is 2000 tan(2°) = 70 pixels to the right, and it spans atan(268 / 2000) +
@@ -102,7 +102,8 @@ test "the trial list has every overlap of every rotation" (setup: Setup, sketche
       }
     }
 
-    expect trials[rotation] == ["{rotation}"] + rows[1..].map(row => row.name) + [pairs.join("; ")]
+    (names, labels) = (rows[1..].map(row => row.name), rows[1..].map(row => row.label))
+    expect trials[rotation] == ["{rotation}"] + names + [pairs.join("; ")] + labels
   }
 }
 
@@ -110,8 +111,11 @@ test "the trial list tells apart two items of one name" {
   var design = Design(bench, 8)
   _ = design.add("candle", :box(:pixels(100), :pixels(100)), 0)
   _ = design.add("candle", :word(:pixels(48)), 0)
-  trials = table_in(:trials, design)
-  expect trials[1][1..] != trials[2][1..]
+  expect Export.trials.contents(design).lines() == [
+    "rotation,position_1,position_2,overlaps,label_1,label_2",
+    "1,candle,candle,,candle #1,candle #2",
+    "2,candle,candle,,candle #2,candle #1",
+  ]
 }
 
 data WithSetup is Json { setup: Setup }

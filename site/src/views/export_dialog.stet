@@ -9,7 +9,7 @@ import ../rules/exports { Export }
 
 table summary(kind: Export) -> Str {
   :regions    => "A row for each item in each rotation: where to draw it, and its region with the margin."
-  :trials     => "A row for each rotation, naming the item in each position. Use each row equally often."
+  :trials     => "A row for each rotation, with the name and label in each position. Use each row equally often."
   :everything => "The setup, and the same rectangles and measurements as in Regions."
 }
 

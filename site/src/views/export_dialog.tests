@@ -39,9 +39,9 @@ test "the regions are whole pixels, and both sides of an overlap name it" {
 test "the trial list and the JSON report the overlap too" {
   tab = open_exports()
   expect download(tab, "Trial list", "trials.csv").lines() == [
-    "rotation,position_1,position_2,overlaps",
-    "1,wide,small,",
-    "2,small,wide,start cross & wide",
+    "rotation,position_1,position_2,overlaps,label_1,label_2",
+    "1,wide,small,,wide,small",
+    "2,small,wide,start cross & wide,small,wide",
   ]
 
   report = json.parse(download(tab, "JSON", "regions.json"))
