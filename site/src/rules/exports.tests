@@ -67,6 +67,18 @@ test "a list of overlaps can be split into its labels, whatever the items are na
   expect pairs.split_text(" & ").list() == ["start cross", rows[1].label[..]]
 }
 
+test "a stray space in a name doesn't put an overlap down to another item" {
+  var design = Design(bench, 8)
+  design.add_ring(0.5)
+  _ = design.add("cat", :box(:pixels(100), :pixels(100)), 0)
+  _ = design.add("cat ", :word(:pixels(48)), 1)
+
+  // Only the word is near the cross. Many programs trim the cells that they read.
+  rows = exported(design)[..3]
+  blamed = rows.filter(row => row.label.trim() == rows[0].overlaps_with.trim())
+  expect blamed.map(row => row.position) == [2]
+}
+
 fn table_in(file: Export, design: Design) -> List<List<Text>> {
   csv.rows(file.contents(design), ',')
 }
