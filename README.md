@@ -27,8 +27,8 @@ doesn't rotate. The CSV has names just as they were typed, so import them into a
 
 Overlaps are listed by *label*, with `;` between them, and `&` between the two of a pair. A label is
 usually the item's name. If that's shared or could be misread, it gets the item's number, as in
-`L #2`, and a `;` or `&` in it becomes `,` or `+`. trials.csv has the name in each position, as
-`position_1`, and its label, as `label_1`.
+`L #2`, stray spaces are dropped, and a `;` or `&` in it becomes `,` or `+`. trials.csv has the name
+in each position, as `position_1`, and its label, as `label_1`.
 
 An entry that's refused changes nothing, and a notice says what the field takes. A field that's left
 blank just goes back to its value.
@@ -64,7 +64,8 @@ region, and some of which have to come near each edge.
 - A rotation lists two regions as overlapping exactly when they share a pixel.
 - In regions.csv and regions.json, a row names every target that it overlaps, and no other.
 - trials.csv lists every overlap of every rotation, and no other.
-- No two targets in a rotation have the same label, and no label has a `;` or an `&`.
+- No two targets in a rotation have the same label, and no label has a `;` or an `&`. That they
+  differ in more than spacing or invisible characters is only tested.
 - A rotation counts as clear exactly when nothing overlaps and everything is on the screen.
 
 **Across a full set of rotations, each item takes each position exactly once.** That's proved, and so
