@@ -72,3 +72,12 @@ test "rotations and overlaps are counted apart" {
   tab.click("Export")
   expect tab.has_text(css("dialog .alert"), "The regions have 6 overlaps.")
 }
+
+test "a confusion says which of two namesakes it means" {
+  // The drawing has a 7 on "sandal", and not on the seventh item to be added.
+  tab = open_tab("/")
+  for _ in 0..3 { tab.click("Add a word") }
+
+  expect tab.texts(css(".problems li div span"))[0]
+    == "candle in position 1 could be confused with word #7 in position 2"
+}
