@@ -81,3 +81,18 @@ test "a confusion says which of two namesakes it means" {
   expect tab.texts(css(".problems li div span"))[0]
     == "candle in position 1 could be confused with word #7 in position 2"
 }
+
+test "each label in the problems has a button, which selects the item in that position" {
+  tab = open_two_boxes()
+  for _ in 0..2 { tab.click("Add a box") }
+
+  enter(tab, "Radius °", each("2", "30"))
+  tab.click("Rotation {each(1, 3)}")
+  labels = Set.of(tab.texts(css(".problems b")).filter(label => label != "start cross"))
+  expect labels.size == 4
+  for label in labels {
+    tab.click("Edit {label}")
+    position = tab.texts(css(".inspector h2"))[0].split(' ').list()[3]
+    expect tab.has_text(css(".problems"), "{label} in position {position}")
+  }
+}
