@@ -112,6 +112,10 @@ fn with_margins(setup: Setup, take item: Item?, body: Rect) -> Target {
   Target { item, body, still, region: margin.region_around(setup, body) }
 }
 
+pub fn Layout.position_of(self, item: Item) -> Int? {
+  @targets.find_where(target => target.item?.id == item.id)
+}
+
 // Returns the other positions whose regions overlap this one's.
 pub fn Layout.confused_with(self, position: Int) -> List<Int> {
   claim every (a, b) in @overlaps {

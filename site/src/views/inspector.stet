@@ -10,7 +10,7 @@ import ../rules/pixels { Rect }
 import ./field { Field, explain_refusal }
 
 pub view Inspector(item: Item) {
-  position = editor.shown.targets.find_where(target => target.item?.id == item.id) else return
+  position = editor.shown.position_of(item) else return
   measured = measurements(editor.design, editor.shown)[position]
 
   <section class="inspector">

@@ -1,6 +1,6 @@
 // What's wrong in the rotation that's shown.
 import ../editor
-import ../rules/layout { cause }
+import ../rules/layout { Layout, cause }
 
 live first_faulty = editor.layouts.find_where(layout => not layout.is_clear(editor.design.setup))
 
@@ -18,7 +18,7 @@ pub view Problems() {
       (first, second) = (shown.targets[a], shown.targets[b])
       <li>
         <div>
-          <span><b>{shown.label(a)}</b> " could be confused with " <b>{shown.label(b)}</b></span>
+          <span><Named shown={shown} position={a}/> " could be confused with " <Named shown={shown} position={b}/></span>
           if first.region.shared_with(second.region) is some(shared) {
             <small>"Their regions share {shared.width()} × {shared.height()} px."</small>
           }
@@ -27,7 +27,7 @@ pub view Problems() {
       </li>
     }
     for position in shown.cut_off(editor.design.setup) {
-      <li><span><b>{shown.label(position)}</b> " runs off the screen"</span></li>
+      <li><span><Named shown={shown} position={position}/> " runs off the screen"</span></li>
     }
     if shown.is_clear(editor.design.setup) {
       <li>
@@ -38,4 +38,10 @@ pub view Problems() {
       </li>
     }
   </ul>
+}
+
+// The drawing numbers the positions, and the number in a label isn't one of those.
+view Named(shown: Layout, position: Int) {
+  <b>{shown.label(position)}</b>
+  if position > 0 { " in position {position}" }
 }

@@ -77,15 +77,17 @@ view Ring(ring: Size, radius: Radius) {
 
 view Chip(item: Item) {
   is_selected = editor.selected?.id == item.id
+  position = editor.shown.position_of(item) else return
+  label = editor.shown.label(position)
 
   <button
     class="plain item-chip tint-{item.id % tint_count}"
-    aria-label="Edit {item.name}"
+    aria-label="Edit {label}"
     aria-pressed={is_selected}
     on.click={editor.select(if is_selected { none } else { item.id })}
   >
     <span class="swatch" class.word={item.shape is :word(_)}></span>
-    {item.name}
+    {label}
   </button>
 }
 

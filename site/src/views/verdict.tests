@@ -17,7 +17,8 @@ test "the verdict, the list and the drawing agree on a confusion" {
   tab.click("See rotation 2")
   expect tab.is_focused("Rotation 2")
   expect tab.texts(css(".problems li")) == [
-    "start cross could be confused with wide Their regions share 10 × 113 px. When the head shifts",
+    "start cross could be confused with wide in position 2 "
+      + "Their regions share 10 × 113 px. When the head shifts",
   ]
   expect rect_of(tab, "#stage .overlap") == "1047 544 10 113"
 }
@@ -33,7 +34,7 @@ test "an item that runs off the screen is named" {
   tab = open_two_boxes()
   enter(tab, "Radius °", "16")
   expect tab.texts(css(".verdict strong")) == ["Something runs off the screen in 2 of 2 rotations"]
-  expect tab.texts(css(".problems li")) == ["wide runs off the screen"]
+  expect tab.texts(css(".problems li")) == ["wide in position 1 runs off the screen"]
 }
 
 test "an item that runs off the screen in a rotation that isn't shown gets every warning" {
@@ -86,6 +87,7 @@ test "each label in the problems has a button, which selects the item in that po
   tab = open_two_boxes()
   for _ in 0..2 { tab.click("Add a box") }
 
+  tab.click("Done")
   enter(tab, "Radius °", each("2", "30"))
   tab.click("Rotation {each(1, 3)}")
   labels = Set.of(tab.texts(css(".problems b")).filter(label => label != "start cross"))
