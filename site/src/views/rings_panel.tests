@@ -95,3 +95,13 @@ test "the selected item is measured in the rotation that's shown" {
   // Beside the center, its width is atan(397 / 2000) - atan(95 / 2000).
   expect tab.texts(css("#measured")) == ["Here it's 8.51° × 2.84°, or 302 × 100 px."]
 }
+
+test "on a laptop, the selected item's fields don't hide the field that has the focus" {
+  tab = open_tab("/")
+  tab.resize(1366, 650)
+  tab.click("Add a ring")
+  tab.click("Edit pear")
+  tab.press_in("Add a ring", "tab")
+  expect tab.is_focused("Right of center °")
+  expect not tab.bounding_box(css(":focus")).overlaps(tab.bounding_box(css(".inspector")))
+}
