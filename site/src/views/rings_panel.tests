@@ -105,3 +105,20 @@ test "on a laptop, the selected item's fields don't hide the field that has the 
   expect tab.is_focused("Right of center °")
   expect not tab.bounding_box(css(":focus")).overlaps(tab.bounding_box(css(".inspector")))
 }
+
+test "every stop from an item's button to its fields is in sight" {
+  set_time_limit(2m)
+  tab = open_tab("/")
+  (width, height) = each((1366, 500), (1920, 950))
+  tab.resize(width, height)
+  for _ in 1..max_rings { tab.click("Add a ring") }
+
+  tab.click("Edit candlestick")
+  while not tab.is_focused("Remove") {
+    focused = tab.bounding_box(css(":focus"))
+    middle = focused.y + focused.height / 2.0
+    expect tab.bounding_box(css(".items")).y < middle < tab.bounding_box(css(".inspector")).y
+    expect middle < F64(height)
+    tab.press("tab")
+  }
+}
