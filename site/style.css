@@ -80,8 +80,9 @@ main {
 
 .panel.items { grid-area: items; display: flex; flex-direction: column; border-left: 1px solid var(--border); outline: none }
 
-/* The inspector stays in sight however many rings there are above it. */
-.inspector { position: sticky; bottom: 0; margin-top: auto; background: var(--background); box-shadow: 0 -8px 16px -12px #0006 }
+/* The rings scroll by themselves, so the inspector stays in sight and never covers the focus. */
+.rings { flex: 1; min-height: 6rem; overflow-y: auto; scroll-padding-block: 2rem }
+.inspector { border-top: 1px solid var(--border); box-shadow: 0 -8px 16px -12px #0006 }
 
 .chips { display: flex; flex-wrap: wrap; gap: 0.3rem }
 
@@ -112,7 +113,8 @@ dialog.export .stack > * { min-width: 0; margin-block: 0 }
 @media (width < 66rem) {
   .app { grid-template: "top top" "main main" "setup items" / minmax(0, 1fr) minmax(0, 1fr); height: auto }
   main, .panel { overflow-y: visible }
-  .inspector { position: static; order: -1; margin-top: 0; border-bottom: 1px solid var(--border); box-shadow: none }
+  .rings { flex: none; overflow-y: visible }
+  .inspector { order: -1; border-top: none; border-bottom: 1px solid var(--border); box-shadow: none }
 }
 
 @media (width < 44rem) {

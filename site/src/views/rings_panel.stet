@@ -12,21 +12,24 @@ live is_full = editor.design.items.size == max_items
 
 pub view RingsPanel() {
   <aside class="panel items" aria-label="Rings and items" tabindex="-1">
-    for ring, radius in editor.design.rings key ring { <Ring ring={ring} radius={radius}/> }
-    <section>
-      <button class="small" disabled={editor.design.rings.size == max_rings} on.click={add_ring()}>
-        <Icon name={icons.plus}/>"Add a ring"
-      </button>
-      if @is_full {
-        <p class="muted">"A layout holds up to {max_items} items."</p>
-      }
-    </section>
-    <StartFields/>
-    if editor.selected is some(item) {
-      <Inspector key={item.id} item={item}/>
-    } else {
-      <Introduction/>
-    }
+    <div class="rings">
+      for ring, radius in editor.design.rings key ring { <Ring ring={ring} radius={radius}/> }
+      <section>
+        <button
+          class="small"
+          disabled={editor.design.rings.size == max_rings}
+          on.click={add_ring()}
+        >
+          <Icon name={icons.plus}/>"Add a ring"
+        </button>
+        if @is_full {
+          <p class="muted">"A layout holds up to {max_items} items."</p>
+        }
+      </section>
+      <StartFields/>
+      if editor.selected is none { <Introduction/> }
+    </div>
+    if editor.selected is some(item) { <Inspector key={item.id} item={item}/> }
   </aside>
 }
 
