@@ -54,6 +54,17 @@ test "a file that isn't a layout changes nothing" {
   expect tab.is_disabled("Undo")
 }
 
+test "a file with a misspelled setting isn't opened with another viewing distance" {
+  tab = open_tab("/")
+  enter(tab, "Viewing distance cm", "57.5")
+  tab.click("Save")
+  edited = tab.downloads()[0].text().replace("distance_cm", "distance")
+  tab.add_file("edited.json", "application/json", edited.bytes)
+  tab.type(css("input[type=file]"), "edited.json")
+  expect tab.value("Viewing distance cm") == "57.5"
+  expect tab.is_visible("edited.json isn't a layout that this page saved.")
+}
+
 test "two tabs keep each other's changes, and Undo can't erase the other's" {
   (first, second) = (open_tab("/"), open_tab("/"))
   first.type("Radius °", "9.5")
