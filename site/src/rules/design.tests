@@ -61,3 +61,12 @@ test "a saved design that breaks a rule isn't read" {
   (good, bad) = each((`"ring":0`, `"ring":1`), (`"id":2`, `"id":1`), (`[8.0]`, `[80.0]`))
   expect saved.contains(good) and json.try_decode<Design>(saved.replace(good, bad)) is none
 }
+
+test "a saved design isn't read if any one of its fields is missing" {
+  pieces = json.encode(with_boxes(1)).split_text(`":`).list()
+  expect pieces.size > 20
+  for end in 1..pieces.size {
+    damaged = pieces[..end].join(`":`) + `_misspelled":` + pieces[end..].join(`":`)
+    expect json.try_decode<Design>(damaged) is none
+  }
+}
