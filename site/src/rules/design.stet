@@ -41,6 +41,25 @@ pub fn Design.new(setup: Setup, radius: Radius) -> Design {
   Design { setup, start: Start {}, rings: [radius], items: [] }
 }
 
+// Reads a saved design. One that lacks a setting is refused, since a default would take its place
+// and change every rectangle.
+pub fn Design.read(text: Str) -> Design? {
+  design = try json.try_decode<Design>(text)
+  is_whole = has_settings_of(text, json.encode(design)) catch _ { false }
+  if is_whole { design } else { none }
+}
+
+fn has_settings_of(text: Str, whole: Str) -> Bool {
+  (found, needed) = (json.parse(text), json.parse(whole))
+  for part in ["setup", "start"] {
+    for setting in needed.at(part).entries() {
+      if not found.at(part).at(setting.name).has_value() { return false }
+    }
+  }
+
+  true
+}
+
 pub fn radius_near(degrees: F64) -> Radius {
   Radius.units((degrees * 10.0).round().to_int_clamped(5, 450))
 }

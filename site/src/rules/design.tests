@@ -54,6 +54,7 @@ test "a design takes six rings, and removing one moves no item" {
 test "a design reads back as it was saved" (setup: Setup, sketches: List<Sketch>) {
   design = sketched(setup, sketches)
   expect json.try_decode<Design>(json.encode(design)) == design
+  expect Design.read(json.pretty(json.encode(design))) == design
 }
 
 test "a saved design that breaks a rule isn't read" {
@@ -67,6 +68,6 @@ test "a saved design isn't read if any one of its fields is missing" {
   expect pieces.size > 20
   for end in 1..pieces.size {
     damaged = pieces[..end].join(`":`) + `_misspelled":` + pieces[end..].join(`":`)
-    expect json.try_decode<Design>(damaged) is none
+    expect Design.read(damaged) is none
   }
 }

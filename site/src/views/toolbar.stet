@@ -70,7 +70,7 @@ action open_file(file: File) {
   restart if running
 
   text = if Files.size(file) <= max_file_bytes { await Files.read_text(file) } else { none }
-  if json.try_decode<Design>(text else "") is some(design) {
+  if Design.read(text else "") is some(design) {
     editor.open(design)
     toasts.show("Opened {Files.name(file)}.")
   } else {
