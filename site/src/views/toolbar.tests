@@ -1,5 +1,5 @@
 import test_tabs { css, open_blank_tab, open_tab }
-import ../page_helpers { enter }
+import ../page_helpers { enter, open_two_boxes }
 
 with test_tabs
 
@@ -82,4 +82,13 @@ test "the page says when what it had saved can't be read" {
   tab.store(:local, "design", "damaged")
   tab.visit("/")
   expect tab.is_visible("The layout in this browser couldn't be read, so this is an example.")
+}
+
+test "a look at an example in a second tab doesn't erase the layout in the first" {
+  first = open_two_boxes()
+  second = open_tab("/")
+  second.click("New")
+  second.click("Search on two rings")
+  second.close()
+  expect first.texts(css(".item-chip")) == ["wide", "small"]
 }
