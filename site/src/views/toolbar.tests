@@ -1,5 +1,6 @@
-import test_tabs { css, open_blank_tab, open_tab }
+import test_tabs { BrowserTab, css, open_blank_tab, open_tab }
 import ../page_helpers { enter, open_two_boxes }
+import ../rules/helpers { bench }
 
 with test_tabs
 
@@ -91,4 +92,46 @@ test "a look at an example in a second tab doesn't erase the layout in the first
   second.click("Search on two rings")
   second.close()
   expect first.texts(css(".item-chip")) == ["wide", "small"]
+}
+
+// Chooses an example, or with none opens a file.
+fn replace_with(tab: BrowserTab, example: Example?) {
+  if example is some(chosen) {
+    tab.click("New")
+    tab.click(chosen.label)
+  } else {
+    tab.add_file("other.json", "application/json", json.encode(Design(bench, 3)).bytes)
+    tab.type(css("input[type=file]"), "other.json")
+  }
+}
+
+test "work is replaced only after a yes, and Undo then brings it back" {
+  set_time_limit(2m)
+  tab = open_tab("/")
+  tab.click("Edit pear")
+  enter(tab, each("Name", "Radius °", "Above center °"), "9")
+  work = tab.stored(:local, "design")
+  example = Example.all.get(each(0..=Example.all.size)).map(it => it)
+
+  replace_with(tab, example)
+  expect tab.stored(:local, "design") == work
+  tab.click("Cancel")
+  expect tab.stored(:local, "design") == work and tab.count(css(".toast")) == 0
+
+  replace_with(tab, example)
+  tab.click("Replace")
+  expect tab.stored(:local, "design") != work
+  tab.click("Undo")
+  expect tab.stored(:local, "design") == work
+}
+
+test "a setup counts as work when a file would replace it, and an untouched example doesn't" {
+  tab = open_tab("/")
+  replace_with(tab, none)
+  expect tab.is_visible("Opened other.json.")
+  tab.click("Undo")
+
+  enter(tab, "Viewing distance cm", "70.5")
+  replace_with(tab, none)
+  expect tab.value("Viewing distance cm") == "70.5" and tab.is_visible("Replace")
 }
