@@ -20,6 +20,9 @@ It's written in Stet, whose pages are experimental. It has been tried only in Ch
 4. **Export** the rectangles as CSV or JSON, and the rotations as a trial list. **Save** and **Open**
    move the layout itself between computers.
 
+The browser keeps one layout for all its tabs, so **New** and **Open** ask before they replace your
+own work. A file that lacks a setting isn't opened.
+
 An exported item has two rectangles: where to draw it, and its *region*, which includes the margin.
 Pixels count from 0 at the top left, and `right` and `bottom` are just outside. Regions are rounded
 outward, and aren't cut off at the screen's edge. Position 0 is the cross, which is 0.5° wide and

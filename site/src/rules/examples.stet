@@ -20,6 +20,13 @@ pub fn Example.design(self, setup: Setup) -> Design {
   }
 }
 
+// Says whether `current` has anything that's neither in `next` nor in an example.
+pub fn loses_work(current: Design, next: Design) -> Bool {
+  keeps_setup = current.setup == next.setup or current.setup == Setup {}
+  is_example = Example.all.any(example => example.design(current.setup) == current)
+  current != next and not (keeps_setup and is_example)
+}
+
 // This is a little too tight on purpose, so that a first visit shows what the page finds.
 fn pictures_and_words(setup: Setup) -> Design {
   var design = Design(setup, 7.5)

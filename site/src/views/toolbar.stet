@@ -3,11 +3,12 @@ import browser
 import icons { Icon }
 import json
 import uploads
+import widgets/dialog
 import widgets/menus
 import widgets/toasts
 import ../editor
 import ../rules/design { Design }
-import ../rules/examples { Example }
+import ../rules/examples { Example, loses_work }
 import ./export_dialog { ExportDialog }
 
 // A layout takes a few kilobytes. This keeps a recording that's chosen by mistake from being read.
@@ -38,9 +39,7 @@ pub view Toolbar() {
     <menus.Menu class="ghost">
       view label() { "New" <Icon name={icons.chevron_down}/> }
       for example in Example.all {
-        <menus.MenuItem on.click={editor.open(example.design(editor.design.setup))}>
-          {example.label}
-        </menus.MenuItem>
+        <menus.MenuItem on.click={open_example(example)}>{example.label}</menus.MenuItem>
       }
     </menus.Menu>
     <uploads.FileButton
@@ -66,11 +65,32 @@ fn save_file() {
   Files.download(File([json.encode(editor.design)], "layout.json"))
 }
 
+// The browser keeps one layout for all its tabs, and Undo doesn't outlast a reload.
+fn may_open(next: Design) -> Bool {
+  if not loses_work(editor.design, next) { return true }
+  await dialog.confirm(
+    "Replace your layout?",
+    detail: "This browser keeps one layout, for all its tabs. To keep yours, cancel and save it.",
+    accept: "Replace",
+    is_destructive: true,
+  )
+}
+
+action open_example(example: Example) {
+  restart if running
+
+  if not await may_open(example.design(editor.design.setup)) { return }
+
+  // Another tab may have changed the setup while the question was open.
+  editor.open(example.design(editor.design.setup))
+}
+
 action open_file(file: File) {
   restart if running
 
   text = if Files.size(file) <= max_file_bytes { await Files.read_text(file) } else { none }
   if Design.read(text else "") is some(design) {
+    if not await may_open(design) { return }
     editor.open(design)
     toasts.show("Opened {Files.name(file)}.")
   } else {
