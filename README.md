@@ -60,7 +60,7 @@ the formula is right.
 **Exported regions use whole pixels.** It's proved that each edge in regions.csv and regions.json
 reads back as the integer that was worked out, and that a region contains its item. The margin's size
 is only tested: a separate model traces single lines of sight, none of which may land outside the
-region, and some of which have to come near each edge.
+region on any generated equipment. On one screen, some also have to come near each edge.
 
 **Overlapping regions are always reported.** It's proved that:
 

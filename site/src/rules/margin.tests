@@ -45,11 +45,14 @@ test "a look that grazes the screen has a margin without end" {
   expect region_around(setup, at_edge).right == far_away
 }
 
-// A plain model of one report on the bench's screen. It follows a single line from the eye, which
-// is off by the tracker's whole error, in the direction `turn`.
-fn traced(setup: Setup, pixel: (F64, F64), head: Head, turn: F64) -> (F64, F64) {
-  depth = 50.0 + head.back
-  (x, y) = ((pixel.0 - 1000.0) / 40.0 - head.right, (pixel.1 - 600.0) / 40.0 - head.down)
+// A plain model of one report. It follows a single line from the eye, which is off by the tracker's
+// whole error, in the direction `turn`. Returns none if that line points away from the screen.
+fn traced(setup: Setup, pixel: (F64, F64), head: Head, turn: F64) -> (F64, F64)? {
+  (across, down) = (F64(setup.width_px), F64(setup.height_px))
+  (width, height, distance) = (F64(setup.width_cm), F64(setup.height_cm), F64(setup.distance_cm))
+  depth = distance + head.back
+  x = (pixel.0 / across - 0.5) * width - head.right
+  y = (pixel.1 / down - 0.5) * height - head.down
   (yaw, pitch) = (x.atan2(depth), y.atan2(x.hypot(depth)))
   error = F64(setup.error_degrees).to_radians()
   (off_x, off_y, off_z) = (error.sin() * turn.cos(), error.sin() * turn.sin(), error.cos())
@@ -58,10 +61,12 @@ fn traced(setup: Setup, pixel: (F64, F64), head: Head, turn: F64) -> (F64, F64) 
   level = off_z * pitch.cos() - off_y * pitch.sin()
   line_x = off_x * yaw.cos() + level * yaw.sin()
   line_z = level * yaw.cos() - off_x * yaw.sin()
+  if line_z <= 0.0 { return none }
 
   eye = if setup.follows_head { head } else { Head {} }
-  length = (50.0 + eye.back) / line_z
-  (1000.0 + 40.0 * (eye.right + line_x * length), 600.0 + 40.0 * (eye.down + line_y * length))
+  length = (distance + eye.back) / line_z
+  (hit_x, hit_y) = (eye.right + line_x * length, eye.down + line_y * length)
+  ((hit_x / width + 0.5) * across, (hit_y / height + 0.5) * down)
 }
 
 data Scene { error: Hundredths, follows_head: Bool, at: (Pixels, Pixels), size: (Pixels, Pixels) }
@@ -81,7 +86,8 @@ fn reports_of_corners(scene: Scene, head: Head) -> List<(F64, F64)> {
   for x in [body.left, body.right] {
     for y in [body.top, body.bottom] {
       for turn in 0..360 by 3 {
-        reports.push(traced(setup, (F64(x), F64(y)), head, F64(turn).to_radians()))
+        report = traced(setup, (F64(x), F64(y)), head, F64(turn).to_radians())
+        reports.push(report else panic("no look grazes the bench's screen"))
       }
     }
   }
@@ -93,6 +99,35 @@ test "no report falls outside the region" (scene: Scene, at: (Percent, Percent, 
   region = region_around(scene.setup(), scene.body())
   head = Head { right: F64(at.0) / 10.0, down: F64(at.1) / 10.0, back: F64(at.2) / 10.0 }
   for (x, y) in reports_of_corners(scene, head) {
+    expect F64(region.left) - 1e-5 <= x <= F64(region.right) + 1e-5
+    expect F64(region.top) - 1e-5 <= y <= F64(region.bottom) + 1e-5
+  }
+}
+
+fn between(from: Int, to: Int, at: Percent) -> F64 {
+  F64(from) + F64(to - from) * F64(at + 100) / 200.0
+}
+
+test "on any equipment, a look at any part of an item is reported in its region" (
+  setup: Setup,
+  corner: (Percent, Percent),
+  size: (Pixels, Pixels),
+  look: (Percent, Percent),
+  at: (Percent, Percent, Percent),
+) {
+  (left, top) = (setup.width_px * (corner.0 + 100) / 200, setup.height_px * (corner.1 + 100) / 200)
+  body = Rect { left, top, right: left + size.0, bottom: top + size.1 }
+  pixel = (between(left, body.right, look.0), between(top, body.bottom, look.1))
+  head = Head {
+    right: F64(setup.sideways_cm) * F64(at.0) / 100.0,
+    down: F64(setup.sideways_cm) * F64(at.1) / 100.0,
+    back: F64(setup.lean_cm) * F64(at.2) / 100.0,
+  }
+
+  region = region_around(setup, body)
+  for turn in 0..360 by 3 {
+    (x, y) = traced(setup, pixel, head, F64(turn).to_radians()) else continue
+    if max(x.abs(), y.abs()) > F64(far_away) { continue }
     expect F64(region.left) - 1e-5 <= x <= F64(region.right) + 1e-5
     expect F64(region.top) - 1e-5 <= y <= F64(region.bottom) + 1e-5
   }
