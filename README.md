@@ -83,7 +83,8 @@ is the rest of the way to the files:
 **The page's advice holds.** It's proved that no regions overlap at the error that a layout is said
 to tolerate, and that some do at 0.01° more, unless it's the limit of 10°. That a smaller error is
 safe too is only tested. It's proved that a layout from **Find rings that fit** is clear in every
-rotation. That the search finds one, and only moves things, is only tested.
+rotation, and differs from yours only in the rings' radii and the items' places. That the search
+finds one is only tested.
 
 **A layout has up to 24 items and 6 rings.** It's proved that no edit breaks this. A layout that's
 opened, or read from the browser's storage, is checked at run time, and so is each entry's range.

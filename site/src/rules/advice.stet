@@ -53,7 +53,18 @@ pub fn repaired(design: Design) -> Design? {
     }
   }
 
+  // It doesn't get there by dropping or shrinking an item.
+  claim if result is some(mended) { is_rearranged(mended, design) }
+
   resized(design) else resized(evenly_spaced(design))
+}
+
+// Only the rings' radii and the items' places differ.
+spec fn is_rearranged(after: Design, before: Design) -> Bool {
+  after.start == before.start
+    and after.rings.size == before.rings.size
+    and after.items.size == before.items.size
+    and every index, item in before.items { rotation.is_moved(after.items[index], item) }
 }
 
 fn resized(design: Design) -> Design? {
