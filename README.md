@@ -10,6 +10,19 @@ It's written in Stet, whose pages are experimental. It has been tried only in Ch
     stet prove
     stet test
 
+## Open questions
+
+- **Should a word's width be measured, or entered?** It's counted in letters of Courier. A word in
+  another font, or in a script that Courier lacks, may be wider than its rectangle. Nothing warns of
+  that, and the drawing squeezes it to fit. For now, use a box of the word's real size.
+- **Should a name be trimmed?** It's kept as typed, so a space after a word adds a letter's width.
+- **Should rotations balance neighbors too?** Items keep their order, so on one ring each has the
+  same two neighbors in every trial. A balanced Latin square would vary them.
+- **Should there be a CSV for spreadsheets?** Names are written as typed, for a script to read. A
+  spreadsheet may take `-ing` or `=` for a formula, unless the column is imported as text.
+- **Should a refused entry say more?** The notice gives just the field's range, even for `57,5` in an
+  English browser or `1,000` in a German one, and a blank field gets none. No wrong value is taken.
+
 ## Using it
 
 1. Enter the screen, the viewing distance, the tracker's error and how far the head may shift.
