@@ -53,3 +53,11 @@ test "any design can be laid out" (
     expect layout.targets.all(target => target.region.covers(target.still))
   }
 }
+
+test "rounding doesn't put the margin for a still head outside the region" {
+  screen = Setup { ..bench, width_px: 100, height_px: 7483, width_cm: 862.9, height_cm: 3 }
+  var design = Design(Setup { ..screen, distance_cm: 356.5, lean_cm: 0.1, follows_head: true }, 2.9)
+  for _ in 0..2 { _ = design.add("any", :word(:degrees(51.82)), 0) }
+
+  expect layouts(design)[0].targets.all(target => target.region.covers(target.still))
+}
