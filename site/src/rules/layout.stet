@@ -17,7 +17,7 @@ pub type Target {
   pub readonly still: Rect,
   pub readonly region: Rect,
 }
-  claim @region.covers(@body)
+  claim @region.covers(@body) and @region.covers(@still)
 
 // The targets are listed by position, and the cross is at position 0. Each overlap is two
 // positions.
