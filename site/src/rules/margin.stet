@@ -15,9 +15,9 @@ pub data Head { right: F64 = 0.0, down: F64 = 0.0, back: F64 = 0.0 }
 
 // Returns `body` with its margin, which takes in all the places where a look at it may be reported.
 pub fn region_around(setup: Setup, body: Rect) -> Rect {
-  claim result.covers(body)
+  claim result.covers(body) and result.covers(reported_from(setup, body, Head {}))
 
-  var region = body
+  var region = body.joined(reported_from(setup, body, Head {}))
   for head in extreme_heads(setup) { region = region.joined(reported_from(setup, body, head)) }
 
   region
