@@ -21,7 +21,7 @@ It's written in Stet, whose pages are experimental. It has been tried only in Ch
 - **Should there be a CSV for spreadsheets?** Names are written as typed, for a script to read. A
   spreadsheet may take `-ing` or `=` for a formula, unless the column is imported as text.
 - **Should a refused entry say more?** The notice gives just the field's range, even for `57,5` in an
-  English browser or `1,000` in a German one, and a blank field gets none. No wrong value is taken.
+  English browser, where the comma is at fault. A blank field gets no notice.
 
 ## Using it
 

@@ -18,7 +18,11 @@ pub view Problems() {
       (first, second) = (shown.targets[a], shown.targets[b])
       <li>
         <div>
-          <span><Named shown={shown} position={a}/> " could be confused with " <Named shown={shown} position={b}/></span>
+          <span>
+            <Named shown={shown} position={a}/>
+            " could be confused with "
+            <Named shown={shown} position={b}/>
+          </span>
           if first.region.shared_with(second.region) is some(shared) {
             <small>"Their regions share {shared.width()} × {shared.height()} px."</small>
           }
