@@ -7,6 +7,8 @@ pub const cross_label = "start cross"
 // Items may share a name, as in a search display, and are then told apart by their numbers. The CSV
 // files put ";" and "&" between labels, so a label has neither.
 pub fn item_label(item: Item, is_name_shared: Bool) -> Text {
+  claim never panics
+  claim terminates
   claim result != cross_label
   claim not result.has(';') and not result.has('&')
 

@@ -168,6 +168,10 @@ pub fn cause(first: Target, second: Target) -> Cause {
 }
 
 pub fn Layout.label(self, position: Int) -> Text {
+  require 0 <= position < @targets.size
+  claim never panics
+  claim terminates
+
   item = @targets[position].item else return cross_label
   item_label(item, @has_namesake(item))
 }

@@ -50,6 +50,12 @@ pub fn measurements(design: Design, layout: Layout) -> List<Measurement> {
     }
   }
 
+  prove every a in 0..rows.size {
+    every b in 0..rows.size {
+      layout.confused_with(a).has(b) == (a != b and rows[a].region.overlaps(rows[b].region))
+    }
+  }
+
   rows
 }
 
