@@ -10,19 +10,6 @@ It's written in Stet, whose pages are experimental. It has been tried only in Ch
     stet prove
     stet test
 
-## Open questions
-
-- **Should a word's width be measured, or entered?** It's counted in letters of Courier. A word in
-  another font, or in a script that Courier lacks, may be wider than its rectangle. Nothing warns of
-  that, and the drawing squeezes it to fit. For now, use a box of the word's real size.
-- **Should a name be trimmed?** It's kept as typed, so a space after a word adds a letter's width.
-- **Should rotations balance neighbors too?** Items keep their order, so on one ring each has the
-  same two neighbors in every trial. A balanced Latin square would vary them.
-- **Should there be a CSV for spreadsheets?** Names are written as typed, for a script to read. A
-  spreadsheet may take `-ing` or `=` for a formula, unless the column is imported as text.
-- **Should a refused entry say more?** The notice gives just the field's range, even for `57,5` in an
-  English browser, where the comma is at fault. A blank field gets no notice.
-
 ## Using it
 
 1. Enter the screen, the viewing distance, the tracker's error and how far the head may shift.
@@ -36,18 +23,22 @@ It's written in Stet, whose pages are experimental. It has been tried only in Ch
 The browser keeps one layout for all its tabs, so **New** and **Open** ask before they replace your
 own work. A file that lacks a setting isn't opened.
 
+A word is counted in Courier, unless you enter its **Width at font size 100**. Measure that in your
+experiment's own font, as a whole number from 1 to 10000 px. In each rotation the word is then
+entry × `font_px` / 100 wide, rounded up, and at least 1 px. Changing its name empties the field,
+and a notice says so. The Export dialog says how many words are still counted in Courier.
+
 An exported item has two rectangles: where to draw it, and its *region*, which includes the margin.
 Pixels count from 0 at the top left, and `right` and `bottom` are just outside. Regions are rounded
 outward, and aren't cut off at the screen's edge. Position 0 is the cross, which is 0.5° wide and
-doesn't rotate. The CSV has names just as they were typed, so import them into a spreadsheet as text.
+doesn't rotate.
 
 Overlaps are listed by *label*, with `;` between them, and `&` between the two of a pair. A label is
 usually the item's name. If that's shared or could be misread, it gets the item's number, as in
 `L #2`, stray spaces are dropped, and a `;` or `&` in it becomes `,` or `+`. trials.csv has the name
 in each position, as `position_1`, and its label, as `label_1`.
 
-An entry that's refused changes nothing, and a notice says what the field takes. A field that's left
-blank just goes back to its value.
+An entry that's refused changes nothing, and a notice says what the field takes.
 
 ## What it takes for granted
 
@@ -56,10 +47,21 @@ blank just goes back to its value.
 - The head may shift by the full amounts on all three axes at once. It doesn't turn or tilt.
 - A tracker either corrects for that shift perfectly, or not at all. This is a geometric model, and
   hasn't been compared with recordings from a real tracker.
-- A word is set in Courier at the exported `font_px`, where a letter is half as wide as its line is
-  high. It keeps its height from one position to another, so its width in degrees may change.
+- A word is set at the exported `font_px`, and its width grows in proportion to that. With no entered
+  width it's in Courier, where a letter is half as wide as its line is high. It keeps its height
+  from one position to another, so its width in degrees may change.
+
+## Limits
+
+- The page never measures a word, since a layout has to export the same pixels on every computer. One
+  that's counted in Courier may be wider in another font or script, and so hide an overlap.
 - Rotations move items through the positions on all the rings, in one order. They don't balance
   which items are neighbors.
+- There's no separate CSV for spreadsheets, which may take a name such as `-ing` or `=` for a
+  formula. Import the names as text.
+- A required field that's left blank goes back to its value without a notice.
+- Labels with look-alike letters from two alphabets, such as a Latin and a Cyrillic A, may read the
+  same.
 - A layout has up to 24 items and 6 rings.
 
 ## The rules, and how they're checked
