@@ -1,4 +1,5 @@
-import test_tabs { css, open_tab }
+import test_tabs { css, open_blank_tab, open_tab }
+import ./page_helpers { exports_of, open_file, rect_of }
 
 with test_tabs
 
@@ -29,4 +30,24 @@ test "the page says what it takes for granted" {
   expect tab.has_text(css("dialog"), "the center of a flat screen")
   tab.click("Close")
   expect tab.count(css("dialog")) == 0
+}
+
+// An earlier version of the page wrote these, before words had entered widths or names were
+// trimmed.
+const old_layout: Str = embed "old_layout/layout.json"
+const old_regions: Str = embed "old_layout/regions.csv"
+const old_trials: Str = embed "old_layout/trials.csv"
+const old_report: Str = embed "old_layout/regions.json"
+
+test "a layout that an earlier version stored or saved opens, and exports the same files" {
+  tab = open_blank_tab()
+  is_stored = each(true, false)
+  if is_stored { tab.store(:local, "design", old_layout) }
+  tab.visit("/")
+  if not is_stored { open_file(tab, "layout.json", old_layout) }
+
+  tab.click("Edit candy #1")
+  expect tab.value("Name") == "candy "
+  expect rect_of(tab, ".selected .body") == "1025 242 180 60"
+  expect exports_of(tab) == [old_regions, old_trials, old_report]
 }

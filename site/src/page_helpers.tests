@@ -3,6 +3,7 @@ import test_tabs { BrowserTab, css, open_blank_tab }
 import ./rules/design { Design }
 import ./rules/helpers { bench }
 import ./rules/examples { Example }
+import ./rules/exports { Export }
 import ./rules/item { Place }
 
 pub fn open_design(design: Design) -> BrowserTab {
@@ -26,6 +27,25 @@ pub fn open_two_boxes() -> BrowserTab {
 pub fn enter(tab: BrowserTab, field: Str, text: Str) {
   tab.type(field, text)
   tab.press("tab")
+}
+
+pub fn open_file(tab: BrowserTab, name: Str, text: Str) {
+  tab.add_file(name, "application/json", text.bytes)
+  tab.type(css("input[type=file]"), name)
+}
+
+// Downloads the three exports, and returns their text.
+pub fn exports_of(tab: BrowserTab) -> List<Text> {
+  var files = List<Text>()
+  tab.click("Export")
+  for kind in Export.all {
+    tab.click(kind.label)
+    tab.click("Download {kind.file_name}")
+    files.push((tab.downloads().last() else panic("nothing was downloaded")).text())
+  }
+
+  tab.click("Close")
+  files
 }
 
 // Returns the x, y, width and height of a rectangle that's drawn.
