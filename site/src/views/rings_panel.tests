@@ -122,3 +122,11 @@ test "every stop from an item's button to its fields is in sight" {
     tab.press("tab")
   }
 }
+
+test "spaces after a name don't widen the word or change its label" {
+  tab = open_tab("/")
+  tab.click("Edit candy")
+  enter(tab, "Name", "candy  ")
+  expect tab.texts(css("#measured")) == ["Here it's 3.71° × 1.50°, or 155 × 62 px."]
+  expect tab.value("Name") == "candy" and tab.is_visible("Edit candy")
+}
