@@ -130,3 +130,26 @@ test "spaces after a name don't widen the word or change its label" {
   expect tab.texts(css("#measured")) == ["Here it's 3.71° × 1.50°, or 155 × 62 px."]
   expect tab.value("Name") == "candy" and tab.is_visible("Edit candy")
 }
+
+// Unicode's white space, apart from the line breaks that a field can't hold.
+const spaces = " \t\u{b}\u{c}\u{85}\u{a0}\u{1680}\u{2000}\u{2001}\u{2002}\u{2003}\u{2004}\u{2005}"
+  + "\u{2006}\u{2007}\u{2008}\u{2009}\u{200a}\u{2028}\u{2029}\u{202f}\u{205f}\u{3000}"
+
+test "white space around a name counts for nothing, and white space inside it stays" {
+  set_time_limit(2m)
+  tab = open_tab("/")
+  tab.click(each("Edit candy", "Edit pear"))
+  for space in spaces.chars {
+    for name in ["ice{space}cream", "é".repeat(40)] {
+      enter(tab, "Name", name)
+      saved = tab.stored(:local, "design")
+      expect tab.value("Name") == name
+
+      enter(tab, "Name", "other")
+      enter(tab, "Name", "{space} {name}{space}{space}")
+      expect tab.value("Name") == name and tab.stored(:local, "design") == saved
+    }
+  }
+
+  expect tab.count(css("[role=alert]")) == 0
+}
