@@ -38,6 +38,9 @@ usually the item's name. If that's shared or could be misread, it gets the item'
 `L #2`, stray spaces are dropped, and a `;` or `&` in it becomes `,` or `+`. trials.csv has the name
 in each position, as `position_1`, and its label, as `label_1`.
 
+White space at either end of a name that you enter is dropped, before its 40 characters are counted.
+A name in a saved or stored layout stays as it is until you edit it.
+
 An entry that's refused changes nothing, and a notice says what the field takes.
 
 ## What it takes for granted

@@ -11,6 +11,10 @@ pub type ItemId = Int where 1 <= it <= max_items
 pub type Name = Text where not it.is_blank() and it.char_count() <= 40
 pub const name_hint = "Enter 1 to 40 characters."
 
+// What's typed for a name. White space at either end isn't part of the name, and isn't counted.
+// A Name may still have some, since a layout that was saved with it has to keep its pixels.
+pub type TypedName = Text where Name.of(unicode.trim(it)) is not none
+
 pub type Span = Decimal(2) where 0.1 <= it <= 60
 pub const span_hint = "Enter 0.1 to 60 degrees. Use at most 2 decimal places."
 
@@ -33,6 +37,8 @@ pub data Item { key id: ItemId, name: Name, shape: Shape, place: Place }
 
 pub const usual_box = Shape.box(:degrees(4), :degrees(4))
 pub const usual_word = Shape.word(:degrees(1.5))
+
+pub fn Item.renamed(self, typed: TypedName) -> Item { Item { ..self, name: unicode.trim(typed) } }
 
 // Returns the pixels that the shape takes up when it's centered on a point. A word's width depends
 // on its `text`.

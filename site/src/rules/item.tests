@@ -65,4 +65,15 @@ test "a word keeps its height when its unit is changed" {
   expect usual_word.in_unit(:degrees, bench, body) == :word(:degrees(1.99))
 }
 
+test "any saved name can be shown in its field" (name: Name) {
+  expect TypedName.of(name) is not none
+}
+
+test "no saved name is all white space, which would leave nothing of it" {
+  for code in 0..=0xffff {
+    text = "{Char.of(code) else continue}"
+    expect (Name.of(text) is none) == (TypedName.of(text) is none)
+  }
+}
+
 expect direction_near(359.97) == 0 and direction_near(-15.0) == 345

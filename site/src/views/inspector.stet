@@ -3,7 +3,7 @@ import browser
 import icons { Icon }
 import ../editor
 import ../rules/item {
-  Item, Length, Place, Shape, Unit, direction_hint, name_hint, pixel_span_hint, span_hint,
+  Item, Length, Place, Shape, TypedName, Unit, direction_hint, name_hint, pixel_span_hint, span_hint,
 }
 import ../rules/measurement { measurements }
 import ../rules/pixels { Rect }
@@ -31,8 +31,8 @@ pub view Inspector(item: Item) {
         "Name"
         <input
           id="item-name"
-          value={item.name}
-          on.change={editor.update(Item { ..item, name: value })}
+          value={TypedName(item.name)}
+          on.change={editor.update(item.renamed(value))}
         />
       </label>
       <label>

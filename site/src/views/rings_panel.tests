@@ -131,6 +131,14 @@ test "spaces after a name don't widen the word or change its label" {
   expect tab.value("Name") == "candy" and tab.is_visible("Edit candy")
 }
 
+test "a name that differs only by white space at its ends leaves nothing to undo" {
+  tab = open_tab("/")
+  tab.click("Edit candy")
+  enter(tab, "Name", each(" candy ", "\u{a0}"))
+  expect tab.value("Name") == "candy" and tab.is_disabled("Undo")
+  expect tab.count(css("[role=alert]")) == 0
+}
+
 // Unicode's white space, apart from the line breaks that a field can't hold.
 const spaces = " \t\u{b}\u{c}\u{85}\u{a0}\u{1680}\u{2000}\u{2001}\u{2002}\u{2003}\u{2004}\u{2005}"
   + "\u{2006}\u{2007}\u{2008}\u{2009}\u{200a}\u{2028}\u{2029}\u{202f}\u{205f}\u{3000}"
