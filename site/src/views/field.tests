@@ -92,3 +92,14 @@ test "a decimal comma is taken from someone who writes one" {
   tab.reload()
   expect tab.value("Viewing distance cm") == "57.5"
 }
+
+const use_a_point = "Write decimals with a point, not a comma."
+
+test "someone who writes a decimal comma in an English browser is told to write a point" {
+  tab = open_tab("/")
+  distance = "Enter 20 to 1000 cm. {tenths}"
+  try_field(tab, "Viewing distance cm", "{distance} {use_a_point}", ["57,5"], [])
+  try_field(tab, "Viewing distance cm", distance, ["5"], [])
+  degrees = "Enter 0 to 10 degrees. {hundredths}"
+  try_field(tab, "Error, in any direction °", "{degrees} {use_a_point}", ["0,5"], [])
+}

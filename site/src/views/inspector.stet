@@ -3,7 +3,8 @@ import browser
 import icons { Icon }
 import ../editor
 import ../rules/item {
-  Item, Length, Place, Shape, TypedName, Unit, direction_hint, name_hint, pixel_span_hint, span_hint,
+  Item, Length, Place, Shape, TypedName, Unit, direction_hint, name_hint, pixel_span_hint,
+  span_hint,
 }
 import ../rules/measurement { measurements }
 import ../rules/pixels { Rect }
