@@ -103,3 +103,38 @@ test "someone who writes a decimal comma in an English browser is told to write 
   degrees = "Enter 0 to 10 degrees. {hundredths}"
   try_field(tab, "Error, in any direction °", "{degrees} {use_a_point}", ["0,5"], [])
 }
+
+// Says whether the field refuses `entry` with a notice that asks for a point.
+fn asks_for_point(tab: BrowserTab, field: Str, entry: Str) -> Bool {
+  enter(tab, field, entry)
+  [notice] = notices(tab) else panic("{field} took {entry}")
+  tab.click("Dismiss")
+  notice.ends_with(" {use_a_point} Dismiss")
+}
+
+test "a notice asks for a point just where a point would be right" {
+  set_time_limit(2m)
+  (language, writes_point) = each(("en-US", true), ("de-CH", true), ("de", false), ("ar-EG", false))
+  tab = open_blank_tab()
+  tab.set_language(language)
+  tab.visit("/")
+  tab.click("Edit pear")
+  for field in [
+    "Screen width cm", "Screen height cm", "Viewing distance cm", "Error, in any direction °",
+    "Side, up or down cm", "Nearer or farther cm", "Radius °", "Right of center °",
+    "Above center °", "Width °", "Height °", "Clockwise from top °",
+  ] {
+    expect asks_for_point(tab, field, "2000,5") == writes_point
+    expect not asks_for_point(tab, field, "2000.5")
+  }
+
+  // A Chinese or Japanese keyboard types a wide comma.
+  expect asks_for_point(tab, "Viewing distance cm", "57，5") == writes_point
+
+  tab.type("Keeps its size in", "pixels")
+  for field in ["Pixels across px", "Pixels down px", "Width px", "Height px"] {
+    expect not asks_for_point(tab, field, "200,5")
+  }
+
+  expect not asks_for_point(tab, "Name", "2,5".repeat(14))
+}
