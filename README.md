@@ -41,7 +41,8 @@ in each position, as `position_1`, and its label, as `label_1`.
 White space at either end of a name that you enter is dropped, before its 40 characters are counted.
 A name in a saved or stored layout stays as it is until you edit it.
 
-An entry that's refused changes nothing, and a notice says what the field takes.
+An entry that's refused changes nothing, and a notice says what the field takes. If the field takes
+decimals, the entry has a comma and the browser's language writes a point, it says to write one.
 
 ## What it takes for granted
 

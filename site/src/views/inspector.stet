@@ -28,7 +28,7 @@ pub view Inspector(item: Item) {
       "or {measured.stimulus.width()} × {measured.stimulus.height()} px."
     </p>
     <div class="pair">
-      <label on.change={explain_refusal(event, name_hint)}>
+      <label on.change={explain_refusal(event, name_hint, takes_decimals: false)}>
         "Name"
         <input
           id="item-name"
@@ -80,7 +80,7 @@ view LengthField(label: Str, length: Length, on.change: Length) {
     :degrees(span) => <Field label={label} unit="°" hint={span_hint}>
       <input value={span} on.change={on.change(:degrees(value))}/>
     </Field>
-    :pixels(count) => <Field label={label} unit="px" hint={pixel_span_hint}>
+    :pixels(count) => <Field label={label} unit="px" hint={pixel_span_hint} takes_decimals={false}>
       <input value={count} on.change={on.change(:pixels(value))}/>
     </Field>
   }

@@ -34,10 +34,10 @@ view ScreenFields() {
       <Field label="Screen height" unit="cm" hint={screen_length_hint}>
         <input value={@setup.height_cm} on.change={change(it => it.setup.height_cm = value)}/>
       </Field>
-      <Field label="Pixels across" unit="px" hint={resolution_hint}>
+      <Field label="Pixels across" unit="px" hint={resolution_hint} takes_decimals={false}>
         <input value={@setup.width_px} on.change={change(it => it.setup.width_px = value)}/>
       </Field>
-      <Field label="Pixels down" unit="px" hint={resolution_hint}>
+      <Field label="Pixels down" unit="px" hint={resolution_hint} takes_decimals={false}>
         <input value={@setup.height_px} on.change={change(it => it.setup.height_px = value)}/>
       </Field>
     </div>
