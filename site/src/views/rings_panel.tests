@@ -161,3 +161,22 @@ test "white space around a name counts for nothing, and white space inside it st
 
   expect tab.count(css("[role=alert]")) == 0
 }
+
+test "the buttons of two items with a long name stay inside the panel" {
+  tab = open_tab("/")
+  tab.resize(each(1366, 390), 768)
+  long = "Rindfleischetikettierungsaufgabengesetze"
+  for button in ["Edit candy", "Edit pear"] {
+    tab.click(button)
+    enter(tab, "Name", long)
+  }
+
+  panel = tab.bounding_box(css(".items"))
+  for label in ["{long} #2", "{long} #3"] {
+    button = tab.bounding_box("Edit {label}")
+    expect panel.x <= button.x and button.x + button.width <= panel.x + panel.width
+    expect tab.texts("Edit {label}") == [label] and not tab.overflows_horizontally("Edit {label}")
+  }
+
+  expect not tab.overflows_horizontally(css(".items, .rings"))
+}
