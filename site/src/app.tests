@@ -1,5 +1,8 @@
 import test_tabs { css, open_blank_tab, open_tab }
-import ./page_helpers { exports_of, open_file, rect_of }
+import ./page_helpers { exports_of, open_design, open_file, rect_of }
+import ./rules/design { Design }
+import ./rules/item { Name, usual_box, usual_word }
+import ./rules/setup { Setup }
 
 with test_tabs
 
@@ -50,4 +53,22 @@ test "a layout that an earlier version stored or saved opens, and exports the sa
   expect tab.value("Name") == "candy "
   expect rect_of(tab, ".selected .body") == "1025 242 180 60"
   expect exports_of(tab) == [old_regions, old_trials, old_report]
+}
+
+test "no name makes a part of the page scroll sideways, or is cut off on its button" {
+  set_time_limit(2m)
+  name: Name = each("W".repeat(40), "蜡".repeat(40), "WWW ".repeat(9) + "WWWW")
+  var design = Design(Setup {}, 5)
+  for shape in [usual_word, usual_word, usual_box] { _ = design.add(name, shape, 0) }
+
+  tab = open_design(design)
+  tab.click("Edit {name} #1")
+
+  // These take in the narrowest of each of the page's three arrangements.
+  for width in [320, 390, 704, 1056, 1366] {
+    tab.resize(width, 768)
+    for part in [".item-chip", ".chips", ".rings", ".items", ".problems", "main", "html"] {
+      expect not tab.overflows_horizontally(css(part))
+    }
+  }
 }
