@@ -91,6 +91,7 @@ main {
   align-items: center;
   gap: 0.35rem;
   width: auto;
+  max-width: 100%;
   padding: 0.2rem 0.6rem;
   border: 1px solid var(--border);
   border-radius: 1rem;
