@@ -44,3 +44,13 @@ pub fn sketched(setup: Setup, sketches: [Sketch]) -> Design {
 
   design
 }
+
+// Two words side by side, which are clear in Courier with little to spare.
+pub fn woman_and_hammer() -> Design {
+  var design = Design(Setup {}, 7.5)
+  _ = design.add("WOMAN", :word(:pixels(60)), 0)
+  _ = design.add("HAMMER", :word(:pixels(60)), 0)
+  design.move(1, Place { ring: 0, direction: 30 })
+  design.move(2, Place { ring: 0, direction: 330 })
+  design
+}

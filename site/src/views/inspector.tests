@@ -1,0 +1,33 @@
+import test_tabs { BrowserTab, css }
+import ../page_helpers { enter, open_design, rect_of }
+import ../rules/helpers { woman_and_hammer }
+
+with test_tabs
+
+const width_field = "Width at font size 100 px"
+
+// These are the words' widths in Arial. WOMAN is left selected.
+fn open_in_arial() -> BrowserTab {
+  tab = open_design(woman_and_hammer())
+  for (button, width) in [("Edit HAMMER", "445"), ("Edit WOMAN", "395")] {
+    tab.click(button)
+    enter(tab, width_field, width)
+  }
+
+  tab
+}
+
+fn verdict(tab: BrowserTab) -> List<Text> { tab.texts(css(".verdict strong")) }
+
+test "words that are clear in Courier overlap at the widths that they have in Arial" {
+  tab = open_design(woman_and_hammer())
+  expect verdict(tab) == ["Every item can be told apart, in every rotation"]
+  expect rect_of(tab, ".stimulus[data-item='1'] .body") == "1040 242 150 60"
+  expect rect_of(tab, ".stimulus[data-item='2'] .body") == "715 242 180 60"
+  tab.close()
+
+  arial = open_in_arial()
+  expect verdict(arial) == ["Looks could be confused in 2 of 2 rotations"]
+  expect rect_of(arial, ".stimulus[data-item='1'] .body") == "1016 242 198 60"
+  expect rect_of(arial, ".stimulus[data-item='2'] .body") == "694 242 223 60"
+}
