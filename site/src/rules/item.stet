@@ -21,6 +21,9 @@ pub const span_hint = "Enter 0.1 to 60 degrees. Use at most 2 decimal places."
 pub type PixelSpan = Int where 1 <= it <= 16_000
 pub const pixel_span_hint = "Enter a whole number from 1 to 16000."
 
+// The pixels across a word, as the experimenter measured it in her own font at a size of 100.
+pub type WordWidth = Int where 1 <= it <= 10_000
+
 // Degrees clockwise from the top of a ring.
 pub type Direction = Decimal(1) where 0 <= it < 360
 pub const direction_hint = "Enter 0 to 359.9 degrees. Use at most 1 decimal place."
@@ -33,7 +36,14 @@ pub type Unit = degrees | pixels
 pub type Shape = box(width: Length, height: Length) | word(height: Length)
 
 pub data Place { ring: Size, direction: Direction }
-pub data Item { key id: ItemId, name: Name, shape: Shape, place: Place }
+
+pub data Item {
+  key id: ItemId,
+  name: Name,
+  shape: Shape,
+  place: Place,
+  width_at_100: WordWidth? = none,
+} where width_at_100 is none or shape is :word(_)
 
 pub const usual_box = Shape.box(:degrees(4), :degrees(4))
 pub const usual_word = Shape.word(:degrees(1.5))

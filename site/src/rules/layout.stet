@@ -1,6 +1,6 @@
 // What's on the screen in each rotation, in pixels, and which of it could be confused.
 import ./design { Design }
-import ./item { Item, Shape }
+import ./item { Item, Shape, font_size }
 import ./label { cross_label, item_label }
 import ./margin { Head }
 import ./pixels { Rect }
@@ -18,6 +18,12 @@ pub type Target {
   pub readonly region: Rect,
 }
   claim @region.covers(@body) and @region.covers(@still)
+  claim is_wide_enough(@body, @item)
+
+// A word isn't narrower than the width that was entered, at the font size that it has here.
+spec fn is_wide_enough(body: Rect, item: Item?) -> Bool {
+  if item?.width_at_100 is some(entry) { 100 * body.width() >= entry * font_size(body) }
+}
 
 // The targets are listed by position, and the cross is at position 0. Each overlap is two
 // positions.
@@ -108,6 +114,8 @@ pub fn lay_out(design: Design, items: [Item]) -> Layout {
 }
 
 fn with_margins(setup: Setup, take item: Item?, body: Rect) -> Target {
+  proved require is_wide_enough(body, item)
+
   still = margin.reported_from(setup, body, Head {})
   Target { item, body, still, region: margin.region_around(setup, body) }
 }
