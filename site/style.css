@@ -77,6 +77,8 @@ main {
 .panel .input:has(:invalid) { border-color: var(--clash); outline-color: var(--clash) }
 .panel p { margin: 0; font-size: 0.8rem }
 .pair { display: grid; grid-template-columns: 1fr 1fr; align-items: end; gap: 0.6rem }
+.pair.word-size { grid-template-columns: 2fr 3fr }
+.word-size p { grid-column: 1 / -1 }
 
 .panel.items { grid-area: items; display: flex; flex-direction: column; border-left: 1px solid var(--border); outline: none }
 

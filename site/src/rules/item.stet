@@ -23,6 +23,7 @@ pub const pixel_span_hint = "Enter a whole number from 1 to 16000."
 
 // The pixels across a word, as the experimenter measured it in her own font at a size of 100.
 pub type WordWidth = Int where 1 <= it <= 10_000
+pub const word_width_hint = "Enter a whole number from 1 to 10000, or leave it empty."
 
 // Degrees clockwise from the top of a ring.
 pub type Direction = Decimal(1) where 0 <= it < 360
@@ -32,7 +33,7 @@ pub const direction_hint = "Enter 0 to 359.9 degrees. Use at most 1 decimal plac
 pub type Length = degrees(Span) | pixels(PixelSpan)
 pub type Unit = degrees | pixels
 
-// A word is set in a fixed-width font, where a letter is half as wide as its line is high.
+// A word's width follows from its height, and from its item's name or entered width.
 pub type Shape = box(width: Length, height: Length) | word(height: Length)
 
 pub data Place { ring: Size, direction: Direction }
@@ -50,12 +51,28 @@ pub const usual_word = Shape.word(:degrees(1.5))
 
 pub fn Item.renamed(self, typed: TypedName) -> Item { Item { ..self, name: unicode.trim(typed) } }
 
-// Returns the pixels that the shape takes up when it's centered on a point. A word's width depends
-// on its `text`.
-pub fn Shape.body_at(self, setup: Setup, center: Point, text: Str) -> Rect {
+pub fn Item.body_at(self, setup: Setup, center: Point) -> Rect {
+  // An entered width is scaled to the font's size, and rounded up to a whole pixel.
+  claim if @width_at_100 is some(entry) {
+    hundredths = max(entry * font_size(result), 1)
+    hundredths <= 100 * result.width() < hundredths + 100
+  }
+
+  @shape.body_at(setup, center, @name, width_at_100: @width_at_100)
+}
+
+// Returns the pixels that the shape takes up when it's centered on a point. A word's width comes
+// from `width_at_100`, or else from its `text`.
+pub fn Shape.body_at(
+  self,
+  setup: Setup,
+  center: Point,
+  text: Str,
+  width_at_100: WordWidth? = none,
+) -> Rect {
   size = match self {
     :box(across, down) => (across.in_pixels(setup, center).0, down.in_pixels(setup, center).1)
-    :word(line) => word_size(setup, center, text, line)
+    :word(line) => word_size(line.in_pixels(setup, center).1, text, width_at_100)
   }
 
   (width, height) = (max(size.0, 1), max(size.1, 1))
@@ -64,14 +81,20 @@ pub fn Shape.body_at(self, setup: Setup, center: Point, text: Str) -> Rect {
   Rect { left, top, right: left + width, bottom: top + height }
 }
 
-// A wide character, as in Chinese, counts as two letters.
-fn word_size(setup: Setup, center: Point, text: Str, line: Length) -> (Int, Int) {
-  height = line.in_pixels(setup, center).1
+fn word_size(height: Int, text: Str, width_at_100: WordWidth?) -> (Int, Int) {
+  if width_at_100 is some(entry) {
+    return ((entry * font_for_line(height)).ceil_div(100), height)
+  }
+
+  // A letter of Courier is half as wide as its line is high. A wide character, as in Chinese,
+  // counts as two letters.
   ((unicode.display_width(text) * height).ceil_div(2), height)
 }
 
-// Courier's letters are 0.6 of its size wide, so this is the largest size that fits a word's body.
-pub fn font_size(body: Rect) -> Int { body.height() * 5 / 6 }
+pub fn font_size(body: Rect) -> Int { font_for_line(body.height()) }
+
+// Courier's letters are 0.6 of its size wide, so this is the largest size at which they fit.
+fn font_for_line(height: Int) -> Int { height * 5 / 6 }
 
 // Returns the pixels that this length takes if it runs across the screen, and if it runs down.
 fn Length.in_pixels(self, setup: Setup, center: Point) -> (Int, Int) {

@@ -58,6 +58,27 @@ test "a word's font is the largest whose letters fit" (height: PixelSpan) {
   expect 6 * font_size(body) <= body.width() < 6 * (font_size(body) + 1)
 }
 
+test "an entered width is scaled to the font's size, rounded up, and at least a pixel" {
+  for (line, entry, width) in [
+    (60, 395, 198), (60, 400, 200), (60, 1, 1), (1, 10_000, 1), (2, 10_000, 100),
+    (16_000, 10_000, 1_333_300),
+  ] {
+    body = Shape.word(:pixels(line)).body_at(bench, middle, "WOMAN", width_at_100: entry)
+    expect body.width() == width and body.height() == line
+  }
+}
+
+test "an entered width leaves a word's height and center as they were" (
+  setup: Setup,
+  line: Length,
+  entry: WordWidth,
+) {
+  counted = Shape.word(line).body_at(setup, aside, "pear")
+  entered = Shape.word(line).body_at(setup, aside, "pear", width_at_100: entry)
+  expect entered.top == counted.top and entered.bottom == counted.bottom
+  expect entered.center().0.is_near(counted.center().0, 0.5)
+}
+
 test "a word keeps its height when its unit is changed" {
   // 2 atan(37.5 / hypot(2000, 800)) is 1.9947°.
   body = Shape.word(:degrees(2)).body_at(bench, aside, "pear")

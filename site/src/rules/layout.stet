@@ -82,7 +82,7 @@ pub spec fn shows(layout: Layout, items: [Item]) -> Bool {
 // A target is sized for the place that it has in this rotation, and so is its margin.
 pub spec fn is_in_place(target: Target, design: Design) -> Bool {
   body = match target.item {
-    some(item) => item.shape.body_at(design.setup, design.point_of(item.place), item.name)
+    some(item) => item.body_at(design.setup, design.point_of(item.place))
     none => cross.body_at(design.setup, design.start_point(), "")
   }
 
@@ -106,7 +106,7 @@ pub fn lay_out(design: Design, items: [Item]) -> Layout {
     invariant every at in 1..targets.size { targets[at].item == items[at - 1] }
     invariant every target in targets { is_in_place(target, design) }
 
-    body = item.shape.body_at(setup, design.point_of(item.place), item.name)
+    body = item.body_at(setup, design.point_of(item.place))
     targets.push(with_margins(setup, item, body))
   }
 

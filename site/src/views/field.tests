@@ -84,6 +84,15 @@ test "a refused entry for an item says what to enter" {
   )
 }
 
+test "a refused width for a word says what to enter" {
+  tab = open_tab("/")
+  tab.click("Edit candy")
+  field = "Width at font size 100 px"
+  hint = "Enter a whole number from 1 to 10000, or leave it empty."
+  try_field(tab, field, hint, ["0", "wide"], ["1", "10000", "395"])
+  try_field(tab, field, hint, ["0", "10001", "39.5", "39,5", "-395", "wide"], [""])
+}
+
 test "a decimal comma is taken from someone who writes one" {
   tab = open_blank_tab()
   tab.set_language("de")

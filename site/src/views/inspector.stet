@@ -4,7 +4,7 @@ import icons { Icon }
 import ../editor
 import ../rules/item {
   Item, Length, Place, Shape, TypedName, Unit, direction_hint, name_hint, pixel_span_hint,
-  span_hint,
+  span_hint, word_width_hint,
 }
 import ../rules/measurement { measurements }
 import ../rules/pixels { Rect }
@@ -42,7 +42,10 @@ pub view Inspector(item: Item) {
           for unit in Unit.all { <option value={unit.name}>{unit.name}</option> }
         </select>
       </label>
+    </div>
+    <div class="pair" class.word-size={item.shape is :word(_)}>
       <SizeFields shape={item.shape} on.change={editor.update(Item { ..item, shape: value })}/>
+      if item.shape is :word(_) { <WordWidthField item={item}/> }
     </div>
     <PlaceFields place={item.place} on.change={editor.move(item.id, value)}/>
   </section>
@@ -70,9 +73,22 @@ view SizeFields(shape: Shape, on.change: Shape) {
     }
     :word(height) => {
       <LengthField label="Line height" length={height} on.change={on.change(:word(value))}/>
-      <p class="muted">"In Courier, a letter is half that wide."</p>
     }
   }
+}
+
+view WordWidthField(item: Item) {
+  <Field label="Width at font size 100" unit="px" hint={word_width_hint} takes_decimals={false}>
+    <input
+      aria-describedby="word-width-help"
+      placeholder="as in Courier"
+      value={item.width_at_100}
+      on.change={editor.update(Item { ..item, width_at_100: value })}
+    />
+  </Field>
+  <p class="muted" id="word-width-help">
+    "Measure the word in your experiment's own font at 100 px."
+  </p>
 }
 
 view LengthField(label: Str, length: Length, on.change: Length) {

@@ -31,3 +31,21 @@ test "words that are clear in Courier overlap at the widths that they have in Ar
   expect rect_of(arial, ".stimulus[data-item='1'] .body") == "1016 242 198 60"
   expect rect_of(arial, ".stimulus[data-item='2'] .body") == "694 242 223 60"
 }
+
+test "an emptied width goes back to Courier, and Undo and Redo cover it" {
+  tab = open_in_arial()
+  enter(tab, width_field, each("", " "))
+  expect rect_of(tab, ".selected .body") == "1040 242 150 60"
+  tab.click("Undo")
+  expect tab.value(width_field) == "395" and rect_of(tab, ".selected .body") == "1016 242 198 60"
+  tab.click("Redo")
+  expect tab.value(width_field) == "" and rect_of(tab, ".selected .body") == "1040 242 150 60"
+}
+
+test "only a word has a width at font size 100" {
+  tab = open_in_arial()
+  expect tab.is_visible(width_field)
+  expect tab.has_text(css(".inspector"), "in your experiment's own font at 100 px")
+  tab.click("Add a box")
+  expect not tab.is_visible(width_field)
+}

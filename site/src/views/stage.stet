@@ -117,7 +117,14 @@ view Stimulus(item: Item, body: Rect) {
   >
     <Area class="body" class.word={item.shape is :word(_)} area={body}/>
     match item.shape {
-      :word(_) => <text class="word" x={x} y={y} font-size={font_size(body)} textLength={width}>
+      :word(_) => <text
+        class="word"
+        x={x}
+        y={y}
+        font-size={font_size(body)}
+        textLength={width}
+        lengthAdjust={if item.width_at_100 is none { "spacing" } else { "spacingAndGlyphs" }}
+      >
         {item.name}
       </text>
       :box(_, _) => {
