@@ -49,7 +49,15 @@ pub data Item {
 pub const usual_box = Shape.box(:degrees(4), :degrees(4))
 pub const usual_word = Shape.word(:degrees(1.5))
 
-pub fn Item.renamed(self, typed: TypedName) -> Item { Item { ..self, name: unicode.trim(typed) } }
+pub fn Item.renamed(self, typed: TypedName) -> Item {
+  claim result.name == unicode.trim(typed)
+
+  // One word's width is never used for another, and isn't lost while the word is the same.
+  claim result.width_at_100 == if result.name == @name { @width_at_100 } else { none }
+
+  name = unicode.trim(typed)
+  if name == @name { self } else { Item { ..self, name, width_at_100: none } }
+}
 
 pub fn Item.body_at(self, setup: Setup, center: Point) -> Rect {
   // An entered width is scaled to the font's size, and rounded up to a whole pixel.

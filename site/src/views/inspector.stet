@@ -1,6 +1,7 @@
 // The fields of the selected item.
 import browser
 import icons { Icon }
+import widgets/toasts
 import ../editor
 import ../rules/item {
   Item, Length, Place, Shape, TypedName, Unit, direction_hint, name_hint, pixel_span_hint,
@@ -30,11 +31,7 @@ pub view Inspector(item: Item) {
     <div class="pair">
       <label on.change={explain_refusal(event, name_hint, takes_decimals: false)}>
         "Name"
-        <input
-          id="item-name"
-          value={TypedName(item.name)}
-          on.change={editor.update(item.renamed(value))}
-        />
+        <input id="item-name" value={TypedName(item.name)} on.change={rename(item, value)}/>
       </label>
       <label>
         if item.shape is :word(_) { "Keeps its height in" } else { "Keeps its size in" }
@@ -59,6 +56,18 @@ pub action begin_naming() {
   field = document.get_element_by_id("item-name")?.as<HTMLInputElement>() else return
   field.focus()
   field.select()
+}
+
+fn rename(item: Item, typed: TypedName) {
+  renamed = item.renamed(typed)
+  editor.update(renamed)
+  if renamed.width_at_100 != item.width_at_100 {
+    toasts.show(
+      "Width at font size 100 was emptied, since it was the old word's. Enter the new word's width.",
+      kind: :warning,
+      duration: 10s,
+    )
+  }
 }
 
 fn convert(item: Item, body: Rect, unit: Unit) {

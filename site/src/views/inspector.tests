@@ -49,3 +49,33 @@ test "only a word has a width at font size 100" {
   tab.click("Add a box")
   expect not tab.is_visible(width_field)
 }
+
+test "a new name empties the width and says so, and one Undo brings back both" {
+  tab = open_in_arial()
+  saved = tab.stored(:local, "design")
+  tab.type("Name", " WOMAN ")
+  tab.press(each("tab", "enter"))
+  expect tab.value("Name") == "WOMAN" and tab.stored(:local, "design") == saved
+  expect tab.count(css(".toast")) == 0
+
+  enter(tab, "Name", "WOMEN")
+  expect tab.value(width_field) == "" and rect_of(tab, ".selected .body") == "1040 242 150 60"
+  expect tab.has_text(css(".toast"), "was emptied, since it was the old word's")
+  tab.click("Undo")
+  expect tab.value("Name") == "WOMAN" and tab.value(width_field) == "395"
+  expect rect_of(tab, ".selected .body") == "1016 242 198 60"
+}
+
+test "a name that's refused or left blank keeps the width" {
+  tab = open_in_arial()
+  enter(tab, "Name", each("", "x".repeat(41)))
+  expect tab.value("Name") == "WOMAN" and tab.value(width_field) == "395"
+  expect tab.count(css(".toast")) == 0
+}
+
+test "renaming a word that has no width needs no notice" {
+  tab = open_design(woman_and_hammer())
+  tab.click("Edit WOMAN")
+  enter(tab, "Name", "WOMEN")
+  expect tab.is_visible("Edit WOMEN") and tab.count(css(".toast")) == 0
+}
