@@ -21,6 +21,7 @@ pub view ExportDialog(on.close) {
     <div class="stack">
       <h2>"Export {editor.layouts.size.with_noun("rotation", "rotations")}"</h2>
       <Warnings/>
+      <CourierNote/>
       <tabs.Tabs
         id="exports"
         aria-label="Files"
@@ -58,5 +59,16 @@ view Warnings() {
   }
   if editor.layouts.any(layout => not layout.cut_off(editor.design.setup).is_empty()) {
     <p class="alert danger">"Something runs off the screen. See off_screen in Regions."</p>
+  }
+}
+
+view CourierNote() {
+  count = editor.design.items.count(item => item.shape is :word(_) and item.width_at_100 is none)
+
+  if count > 0 {
+    <p role="note">
+      "{count.with_noun("word is", "words are")} counted in Courier, and may be wider in another "
+      "font or script. Select a word to enter its width."
+    </p>
   }
 }

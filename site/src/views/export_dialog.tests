@@ -1,6 +1,7 @@
 import json
 import test_tabs { BrowserTab, css }
-import ../page_helpers { enter, open_two_boxes }
+import ../page_helpers { enter, open_design, open_two_boxes }
+import ../rules/helpers { woman_and_hammer }
 
 with test_tabs
 
@@ -60,4 +61,23 @@ test "a clear layout has no warning, and one that runs off the screen does" {
   tab.click("Export")
   expect tab.has_text(css("dialog .alert"), "runs off the screen")
   expect download(tab, "Regions", "regions.csv").lines().count(line => line.contains("true")) == 2
+}
+
+test "the dialog says how many words are counted in Courier, and not as a problem" {
+  set_time_limit(2m)
+  tab = open_design(woman_and_hammer())
+  rest = "counted in Courier, and may be wider in another font or script. "
+    + "Select a word to enter its width."
+  for (word, start) in [("WOMAN", "2 words are"), ("HAMMER", "1 word is")] {
+    tab.click("Export")
+    expect tab.texts(css("dialog [role=note]")) == ["{start} {rest}"]
+    expect tab.count(css("dialog .alert")) == 0
+    tab.click("Close")
+    tab.click("Edit {word}")
+    enter(tab, "Width at font size 100 px", "300")
+  }
+
+  tab.click("Add a box")
+  tab.click("Export")
+  expect not tab.has_text(css("dialog"), "Courier")
 }
