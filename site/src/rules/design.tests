@@ -1,5 +1,5 @@
-import ./helpers { Sketch, bench, sketched }
-import ./item { usual_box }
+import ./helpers { Sketch, bench, sketched, with_width, woman_and_hammer }
+import ./item { WordWidth, usual_box }
 
 fn with_boxes(count: Int) -> Design {
   var design = Design(bench, 8)
@@ -70,4 +70,21 @@ test "a saved design isn't read if any one of its fields is missing" {
     damaged = pieces[..end].join(`":`) + `_misspelled":` + pieces[end..].join(`":`)
     expect Design.read(damaged) is none
   }
+}
+
+test "an entered width reads back as it was saved" (width: WordWidth?) {
+  design = with_width(woman_and_hammer(), 1, width)
+  expect Design.read(json.encode(design)) == design
+}
+
+test "a saved design isn't read if a word's width is out of range" {
+  saved = json.encode(with_width(woman_and_hammer(), 1, 395))
+  expect Design.read(saved.replace("395", each("0", "-1", "10001", "39.5", `"wide"`))) is none
+}
+
+test "a saved design isn't read if a box has a word's width" {
+  saved = json.encode(with_width(woman_and_hammer(), 1, 395))
+  as_boxes = saved.replace(`"word":{"pixels":60}`, `"box":[{"pixels":60},{"pixels":60}]`)
+  expect Design.read(as_boxes) is none
+  expect Design.read(as_boxes.replace(`,"width_at_100":395`, "")) is not none
 }

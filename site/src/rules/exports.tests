@@ -1,11 +1,15 @@
-import ./helpers { Sketch, bench, sketched }
-import ./item { Name, Place }
+import ./helpers { Sketch, bench, sketched, with_width }
+import ./item { Name, Place, WordWidth, usual_word }
 
 data Row is csv.Csv {
   rotation: Int,
   position: Int,
   label: Text,
   name: Text,
+  left: Int,
+  top: Int,
+  right: Int,
+  bottom: Int,
   region_left: Int,
   region_top: Int,
   region_right: Int,
@@ -42,6 +46,41 @@ test "a word is exported as it was typed, with its font's size" {
   var design = Design(bench, 8)
   _ = design.add(name, :word(:pixels(48)), 0)
   expect exported(design)[1].name == name and exported(design)[1].font_px == 40
+}
+
+test "an entered width is scaled to the font size of each position" {
+  var design = Design(Setup {}, 12)
+  for name in ["WOMAN", "cat"] { _ = design.add(name, usual_word, 0) }
+
+  design.move(2, Place { ring: 0, direction: 90 })
+  rows = exported(with_width(design, 1, 395))
+  expect rows
+      .filter(row => row.name == "WOMAN")
+      .map(row => (row.font_px else 0, row.left, row.top, row.right, row.bottom))
+    == [(53, 855, 9, 1065, 73), (52, 1357, 509, 1563, 572)]
+  expect rows.filter(row => row.name == "cat").map(row => row.right - row.left) == [95, 96]
+}
+
+test "the file has room for each entered width, and reports its overlaps" (
+  setup: Setup,
+  words: [(Sketch, WordWidth); 4],
+) {
+  var design = sketched(setup, words.map(word => Sketch { ..word.0, is_word: true }))
+  for index, (_, entry) in words { design = with_width(design, index + 1, entry) }
+
+  rows = exported(design)
+  for index, (_, entry) in words {
+    own = rows.filter(row => row.name == "item {index}")
+    expect own.size == 4
+    for row in own {
+      needed = F64(entry * try row.font_px) / 100.0
+      expect F64(row.right - row.left) == max(needed.ceil(), 1.0)
+      expect row.region_left <= row.left and row.right <= row.region_right
+      others = rows.filter(it => it.rotation == row.rotation and it.position != row.position)
+      expect row.overlaps_with
+        == others.filter(it => share_a_pixel(it, row)).map(it => it.label).join("; ")
+    }
+  }
 }
 
 test "no two targets have the same label, whatever they're named" {

@@ -1,5 +1,5 @@
 import ./design { Design }
-import ./item { Direction, Place, usual_box, usual_word }
+import ./item { Direction, Item, Place, WordWidth, usual_box, usual_word }
 import ./setup { Point, Setup }
 
 // This has 40 pixels to a centimeter and no error, so answers are easy to work out by hand.
@@ -52,5 +52,10 @@ pub fn woman_and_hammer() -> Design {
   _ = design.add("HAMMER", :word(:pixels(60)), 0)
   design.move(1, Place { ring: 0, direction: 30 })
   design.move(2, Place { ring: 0, direction: 330 })
+  design
+}
+
+pub fn with_width(take design: Design, id: Int, width: WordWidth?) -> Design {
+  design.update(Item { ..design.find(id) else panic("no item has that id"), width_at_100: width })
   design
 }

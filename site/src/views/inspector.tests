@@ -1,5 +1,6 @@
-import test_tabs { BrowserTab, css }
-import ../page_helpers { enter, open_design, rect_of }
+import json
+import test_tabs { BrowserTab, css, open_tab }
+import ../page_helpers { enter, exports_of, open_design, open_file, rect_of }
 import ../rules/helpers { woman_and_hammer }
 
 with test_tabs
@@ -78,4 +79,59 @@ test "renaming a word that has no width needs no notice" {
   tab.click("Edit WOMAN")
   enter(tab, "Name", "WOMEN")
   expect tab.is_visible("Edit WOMEN") and tab.count(css(".toast")) == 0
+}
+
+test "the exports have the entered widths, and are the same after a reload, or Save and Open" {
+  set_time_limit(2m)
+  tab = open_in_arial()
+  files = exports_of(tab)
+  expect files[0].lines()[2]
+    .starts_with("1,1,WOMAN,WOMAN,word,1016,242,1214,302,958,174,1281,365,50,")
+  expect files[0].lines()[3]
+    .starts_with("1,2,HAMMER,HAMMER,word,694,242,917,302,627,174,975,365,50,")
+  expect files[1].lines()[1..]
+    == ["1,WOMAN,HAMMER,WOMAN & HAMMER,WOMAN,HAMMER", "2,HAMMER,WOMAN,HAMMER & WOMAN,HAMMER,WOMAN"]
+  woman = json.parse(files[2]).at("rotations").item(0).at("targets").item(1).at("stimulus")
+  expect woman.at("left").int() == 1016 and woman.at("right").int() == 1214
+
+  tab.reload()
+  expect exports_of(tab) == files
+
+  tab.click("Save")
+  other = open_tab("/", browser: "lab")
+  open_file(other, "layout.json", (try tab.downloads().last()).text())
+  expect exports_of(other) == files
+}
+
+test "a word keeps its entered width through every other change to it" {
+  tab = open_in_arial()
+  for (field, entry) in [
+    ("Line height px", "120"),
+    ("Clockwise from top °", "90"),
+    ("Radius °", "9"),
+  ] {
+    enter(tab, field, entry)
+    expect tab.value(width_field) == "395"
+      and tab.attribute(css(".selected .body"), "width") == "395"
+  }
+
+  for unit in ["degrees", "pixels"] {
+    tab.type("Keeps its height in", unit)
+    expect tab.value(width_field) == "395"
+  }
+
+  tab.click("Space evenly")
+  tab.click("Add a ring")
+  tab.type("In rotation 1, on", "ring 2")
+  expect tab.value(width_field) == "395"
+}
+
+test "the advice goes by the entered widths, and keeps them" {
+  tab = open_in_arial()
+
+  // The regions share 17 pixels, and a degree there is about 42.
+  expect tab.has_text(css(".verdict small"), "a tracker error of up to 0.30°.")
+  tab.click("Find rings that fit")
+  expect verdict(tab) == ["Every item can be told apart, in every rotation"]
+  expect tab.value("Radius °") == "7.9" and tab.value(width_field) == "395"
 }
