@@ -62,6 +62,7 @@ spec fn is_region_line(line: [Text], rotation: Int, row: Measurement) -> Bool {
     and line[3] == row.name
     and are_edges(line[5..9], row.stimulus)
     and are_edges(line[9..13], row.region)
+    and line[13].to_int() == row.font_px
     and line[18] == row.overlaps_with.join("; ")
 }
 

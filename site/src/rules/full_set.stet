@@ -25,6 +25,18 @@ pub fn rows_by_rotation(design: Design) -> List<List<Measurement>> {
     }
   }
 
+  // In every rotation, a word's row has room for the width that was entered, at the row's font
+  // size.
+  claim every item in design.items {
+    every rows in result {
+      every row in rows {
+        if row.label == label_in(design, item) and item.width_at_100 is some(entry) {
+          row.font_px is some(size) and 100 * row.stimulus.width() >= entry * size
+        }
+      }
+    }
+  }
+
   spec rotations = rotation.rotations(design)
   layouts = layout.layouts(design)
   all = layouts.map(shown => measurements(design, shown))
@@ -69,7 +81,11 @@ proof fn label_follows_item(design: Design, items: [Item], shown: Layout, item: 
 
   claim (shown.label(at + 1) == label_in(design, item)) == (items[at].id == item.id)
 
+  prove any moved in items { is_moved(moved, item) }
+
   if items.find_where(moved => is_moved(moved, item)) is some(found) {
+    prove (items[at].id == item.id) == (at == found)
+
     // The item has its label wherever it has moved to, so no other position can.
     prove shown.label(found + 1) == label_in(design, item)
     label_is_unique(shown, at + 1, found + 1)

@@ -1,6 +1,6 @@
 // What's on the screen in each rotation, in pixels, and which of it could be confused.
 import ./design { Design }
-import ./item { Item, Shape, font_size }
+import ./item { Item, Shape }
 import ./label { cross_label, item_label }
 import ./margin { Head }
 import ./pixels { Rect }
@@ -22,7 +22,8 @@ pub type Target {
 
 // A word isn't narrower than the width that was entered, at the font size that it has here.
 spec fn is_wide_enough(body: Rect, item: Item?) -> Bool {
-  if item?.width_at_100 is some(entry) { 100 * body.width() >= entry * font_size(body) }
+  font_px = (body.bottom - body.top) * 5 / 6
+  if item?.width_at_100 is some(entry) { 100 * (body.right - body.left) >= entry * font_px }
 }
 
 // The targets are listed by position, and the cross is at position 0. Each overlap is two

@@ -73,7 +73,8 @@ pub spec fn is_about(row: Measurement, target: Target) -> Bool {
     none => row.name == "+" and row.kind == :cross
   }
 
-  is_named and row.stimulus == target.body and row.region == target.region
+  has_font = row.font_px == if row.kind == :word { item.font_size(target.body) } else { none }
+  is_named and has_font and row.stimulus == target.body and row.region == target.region
 }
 
 pub spec fn have_own_labels(rows: [Measurement]) -> Bool {
