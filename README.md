@@ -21,7 +21,7 @@ It's written in Stet, whose pages are experimental. It has been tried only in Ch
    move the layout itself between computers.
 
 The browser keeps one layout for all its tabs, so **New** and **Open** ask before they replace your
-own work. A file that lacks a setting isn't opened.
+own work. A file that lacks a setting, or has a value out of range, isn't opened.
 
 A word is counted in Courier, unless you enter its **Width at font size 100**. Measure that in your
 experiment's own font, as a whole number from 1 to 10000 px. In each rotation the word is then
@@ -81,6 +81,13 @@ reads back as the integer that was worked out, and that a region contains its it
 is only tested: a separate model traces single lines of sight, none of which may land outside the
 region on any generated equipment. On one screen, some also have to come near each edge.
 
+**A word is at least as wide as the width that you entered.** It's proved that in every rotation its
+rectangle is that width, scaled to its font size there and rounded up, and that its row in
+regions.csv and regions.json has room for it at the row's `font_px`. Its region and overlaps are those
+of that rectangle. It's proved that renaming keeps the width just when the name is the same, and that
+**Find rings that fit** keeps it. That other edits and saving keep it is only tested, and so is the
+width in Courier.
+
 **Overlapping regions are always reported.** It's proved that:
 
 - A rotation lists two regions as overlapping exactly when they share a pixel.
@@ -108,9 +115,13 @@ finds one is only tested.
 **A layout has up to 24 items and 6 rings.** It's proved that no edit breaks this. A layout that's
 opened, or read from the browser's storage, is checked at run time, and so is each entry's range.
 
+**A layout that was saved or stored before still opens, and exports the same files.** This is only
+tested, against the files that the earlier version wrote for one layout. `stet check` also compares
+the saved types with those in saved/.
+
 The proofs are about calls that return, and stop at the text of each file. Only tests cover the CSV
-headings, the degrees and `font_px` in a row, and the cells for `kind` and `off_screen` in
-regions.csv. All that the page shows and does is only tested, including its downloads and notices.
+headings, the degrees in a row, and the cells for `kind` and `off_screen` in regions.csv. All that
+the page shows and does is only tested, including its downloads and notices.
 
 ## The code
 
