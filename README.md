@@ -51,14 +51,14 @@ decimals, the entry has a comma and the browser's language writes a point, it sa
 - The head may shift by the full amounts on all three axes at once. It doesn't turn or tilt.
 - A tracker either corrects for that shift perfectly, or not at all. This is a geometric model, and
   hasn't been compared with recordings from a real tracker.
-- A word is set at the exported `font_px`, and its width grows in proportion to that. With no entered
-  width it's in Courier, where a letter is half as wide as its line is high. It keeps its height
-  from one position to another, so its width in degrees may change.
+- A word is set at the exported `font_px`, and its width grows in proportion to that. With no
+  entered width it's in Courier, where a letter is half as wide as its line is high. It keeps its
+  height from one position to another, so its width in degrees may change.
 
 ## Limits
 
-- The page never measures a word, since a layout has to export the same pixels on every computer. One
-  that's counted in Courier may be wider in another font or script, and so hide an overlap.
+- The page never measures a word, since a layout has to export the same pixels on every computer.
+  One that's counted in Courier may be wider in another font or script, and so hide an overlap.
 - Rotations move items through the positions on all the rings, in one order. They don't balance
   which items are neighbors.
 - There's no separate CSV for spreadsheets, which may take a name such as `-ing` or `=` for a
@@ -83,10 +83,10 @@ region on any generated equipment. On one screen, some also have to come near ea
 
 **A word is at least as wide as the width that you entered.** It's proved that in every rotation its
 rectangle is that width, scaled to its font size there and rounded up, and that its row in
-regions.csv and regions.json has room for it at the row's `font_px`. Its region and overlaps are those
-of that rectangle. It's proved that renaming keeps the width just when the name is the same, and that
-**Find rings that fit** keeps it. That other edits and saving keep it is only tested, and so is the
-width in Courier.
+regions.csv and regions.json has room for it at the row's `font_px`. Its region and overlaps are
+those of that rectangle. It's proved that renaming keeps the width just when the name is the same,
+and that **Find rings that fit** keeps it. That other edits and saving keep it is only tested, and
+so is the width in Courier.
 
 **Overlapping regions are always reported.** It's proved that:
 
