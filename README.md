@@ -44,6 +44,39 @@ A name in a saved or stored layout stays as it is until you edit it.
 An entry that's refused changes nothing, and a notice says what the field takes. If the field takes
 decimals, the entry has a comma and the browser's language writes a point, it says to write one.
 
+## Stimulus sets
+
+**Stimulus sets** takes a table of 1 to 200 sets, pasted or from a UTF-8 file:
+
+    set,target,cohort,rhyme,unrelated,target width
+    s1,beaker,beetle,speaker,carriage,
+    s4,HAMMER,hammock,clamor,telescope,445
+
+- Cells are separated by tabs if the heading line has one, and otherwise by commas. Both have CSV's
+  quoting. A byte order mark, empty rows and white space at a cell's ends are ignored.
+- The first column names the sets, which have to differ. Each other heading is an item's label in
+  the layout, which is its *role*, and a cell is that item's name in that set. An item with no
+  column is the same in every set.
+- A word that has a column may have another for its width at font size 100, such as `target width`.
+  With no width there, the cell's word is counted in Courier, whatever width the layout has for it.
+- A table with a mistake is refused whole, and the dialog says what's wrong and on which line.
+
+Each set is checked and exported as the layout would be with those names and widths. The layout's
+own names aren't a set. The verdict counts sets, and the tolerated error, **Find rings that fit**
+and the count of words in Courier cover them all. The side panel edits the layout's items, for all
+sets. A column follows its item through renaming and moving, and goes when the item is removed.
+
+While there are sets, the exports go by set. regions.csv has `set` first and `role` last, and
+trials.csv has `set` first and `role_1` to `role_n` last. regions.json has `sets`, each with its
+`set` and its `rotations`, and each target has a `role`. The cross's role is `start cross`.
+
+With n items, lists.csv has n lists, one for each group of participants. Each has every set once, in
+the table's order, so shuffle its trials. List 1 gives the sets rotations 1, 2, 3 and so on, starting
+over after n, and list 2 starts at rotation 2. Its columns are `list` and then those of trials.csv.
+
+Sets are stored and saved with the layout, and count as your own work. Loading a table, or **Remove
+sets**, is one step for Undo. A file with invalid sets isn't opened.
+
 ## What it takes for granted
 
 - The screen is flat, and the eye is straight in front of its center at calibration.
