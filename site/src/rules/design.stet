@@ -1,6 +1,8 @@
-// Everything that the experimenter chooses: the setup, the rings and the items on them.
+// Everything that the experimenter chooses: the setup, the rings, the items on them and the
+// stimulus sets.
 import json { Json }
 import ./item { Direction, Item, ItemId, Name, Place, Shape, direction_near, max_items }
+import ./sets { Sets }
 import ./setup { Point, Setup }
 import ./sight
 
@@ -21,6 +23,7 @@ pub type Design {
   pub start: Start,
   pub readonly rings: List<Radius>,
   pub readonly items: List<Item>,
+  pub readonly sets: Sets? = none,
 }
   claim 1 <= @rings.size <= max_rings
   claim every item in @items { item.place.ring < @rings.size }
@@ -28,6 +31,7 @@ pub type Design {
   claim every b in 0..@items.size {
     every a in 0..b { @items[a].id != @items[b].id }
   }
+  claim if @sets is some(sets) { sets.suit(@items) }
 
 pub Design is Json
 
@@ -108,9 +112,11 @@ fn middle_of_widest_gap(clockwise: [Item]) -> Direction {
   direction_near(F64(stops[widest - 1] + stops[widest]) / 20.0)
 }
 
-// Replaces the item that has the same id. Nothing happens if that item or its new ring has gone.
+// Replaces the item that has the same id. Nothing happens if that item or its new ring has gone, or
+// if a box would be left with a column of words' widths.
 pub fn Design.update(edit self, changed: Item) {
   index = @items.find_where(item => item.id == changed.id) else return
+  if @sets?.column_of(changed.id) is some(column) and not column.suits(changed) { return }
   if changed.place.ring < @rings.size { @items[index] = changed }
 }
 
@@ -119,8 +125,10 @@ pub fn Design.move(edit self, id: Int, place: Place) {
   @update(Item { ..item, place })
 }
 
+// The item's column goes too, or the next item to get this id would take it over.
 pub fn Design.remove(edit self, id: Int) {
   _ = @items.remove(@items.find_where(item => item.id == id) else return)
+  if edit @sets is some(sets) { sets.remove_column(id) }
 }
 
 // The first item stays where it is, and the others keep their order.
@@ -156,4 +164,49 @@ pub fn Design.remove_ring(edit self, ring: Size) {
   for edit item in @items {
     if item.place.ring > ring { item.place.ring -= 1 }
   }
+}
+
+// Nothing happens if the sets were made for other items.
+pub fn Design.use_sets(edit self, take sets: Sets) {
+  if sets.suit(@items) { @sets = sets }
+}
+
+pub fn Design.remove_sets(edit self) { @sets = none }
+
+// A variant is a design that participants see. There's one for each set, and a design without sets
+// is its own.
+pub fn Design.variant_count(self) -> Size { @sets?.names.size else 1 }
+
+pub fn Design.variant(self, index: Size) -> Design {
+  require index < @variant_count()
+  claim if @sets is none { result == self }
+  claim result.setup == @setup and result.start == @start and result.rings == @rings
+  claim result.sets is none and result.items.size == @items.size
+
+  // An item has its cell's name and width, and is otherwise as it is in the layout.
+  claim every at, item in @items { is_in_set(result.items[at], item, self, index) }
+
+  sets = @sets else return self
+  Design {
+    setup: @setup,
+    start: @start,
+    rings: @rings,
+    items: @items.map(item => sets.item_in(index, item)),
+    sets: none,
+  }
+}
+
+spec fn is_in_set(shown: Item, item: Item, design: Design, set: Int) -> Bool {
+  sets = design.sets else return shown == item
+  if sets.columns.all(column => column.item_id != item.id) { return shown == item }
+  shown.id == item.id and shown.shape == item.shape and shown.place == item.place
+    and every column in sets.columns {
+      if column.item_id == item.id {
+        shown.name == column.cells[set].name and shown.width_at_100 == column.cells[set].width_at_100
+      }
+    }
+}
+
+pub fn Design.variants(self) -> List<Design> {
+  List.filled_by(@variant_count(), index => @variant(index))
 }

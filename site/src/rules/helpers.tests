@@ -1,5 +1,5 @@
 import ./design { Design }
-import ./item { Direction, Item, Place, WordWidth, usual_box, usual_word }
+import ./item { Direction, Item, Place, Name, WordWidth, usual_box, usual_word }
 import ./setup { Point, Setup }
 
 // This has 40 pixels to a centimeter and no error, so answers are easy to work out by hand.
@@ -57,5 +57,17 @@ pub fn woman_and_hammer() -> Design {
 
 pub fn with_width(take design: Design, id: Int, width: WordWidth?) -> Design {
   design.update(Item { ..design.find(id) else panic("no item has that id"), width_at_100: width })
+  design
+}
+
+// The ticket's layout for stimulus sets, which by itself is clear.
+pub fn four_words() -> Design {
+  names: List<Name> = ["target", "cohort", "rhyme", "unrelated"]
+  var design = Design(Setup {}, 6)
+  for index, name in names {
+    _ = design.add(name, :word(:pixels(60)), 0)
+    design.move(index + 1, Place { ring: 0, direction: Direction.units(450 + 900 * index) })
+  }
+
   design
 }
