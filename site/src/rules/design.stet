@@ -2,6 +2,7 @@
 // stimulus sets.
 import json { Json }
 import ./item { Direction, Item, ItemId, Name, Place, Shape, direction_near, max_items }
+import ./label { item_label }
 import ./sets { Sets }
 import ./setup { Point, Setup }
 import ./sight
@@ -81,6 +82,11 @@ pub fn Design.point_of(self, place: Place) -> Point {
 }
 
 pub fn Design.find(self, id: Int) -> Item? { @items.first_where(item => item.id == id) }
+
+// An item's role is its label in the layout itself, whatever a set calls it.
+pub fn Design.role_of(self, item: Item) -> Text {
+  item_label(item, @items.any(other => other.name == item.name and other.id != item.id))
+}
 
 // Returns a ring's items, clockwise from the top.
 pub fn Design.items_on(self, ring: Size) -> List<Item> {

@@ -1,5 +1,6 @@
 import ./design { Design }
 import ./item { Direction, Item, Place, Name, WordWidth, usual_box, usual_word }
+import ./set_table
 import ./setup { Point, Setup }
 
 // This has 40 pixels to a centimeter and no error, so answers are easy to work out by hand.
@@ -69,5 +70,34 @@ pub fn four_words() -> Design {
     design.move(index + 1, Place { ring: 0, direction: Direction.units(450 + 900 * index) })
   }
 
+  design
+}
+
+pub const five_sets = """
+  set,target,cohort,rhyme,unrelated,target width
+  s1,beaker,beetle,speaker,carriage,
+  s2,candle,candy,handle,pear,
+  s3,cat,caterpillar,acrobat,moon,
+  s4,HAMMER,hammock,clamor,telescope,445
+  s5,lamp,lamb,stamp,lamp,
+  """
+
+// The same sets, as a spreadsheet might save them.
+pub const five_sets_with_tabs = "\u{feff}item\ttarget width\tunrelated\trhyme\tcohort\ttarget\r\n"
+  + "s1\t\tcarriage\tspeaker\tbeetle\t beaker \r\n"
+  + "s2\t\tpear\thandle\tcandy\tcandle\r\n"
+  + "s3\t\tmoon\tacrobat\tcaterpillar\tcat\r\n"
+  + "s4\t445\ttelescope\tclamor\thammock\tHAMMER\r\n"
+  + "s5\t\tlamp\tstamp\tlamb\tlamp\r\n"
+  + "\t\t\t\t\t\r\n"
+
+// A table for four_words, in which every set is clear.
+pub fn many_sets(count: Size) -> Text {
+  rows = List.filled_by(count, index => "s{index + 1},a{index},b{index},c{index},d{index}\n")
+  "set,target,cohort,rhyme,unrelated\n{rows.join("")}"
+}
+
+pub fn with_table(take design: Design, text: Str) -> Design {
+  design.use_sets(set_table.read(text, design) catch e { panic("line {e.line}: {e.problem}") })
   design
 }

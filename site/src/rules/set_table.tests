@@ -1,0 +1,156 @@
+import ./examples { Example }
+import ./helpers { five_sets, five_sets_with_tabs, four_words, many_sets, with_table }
+import ./item { Name, usual_word }
+import ./setup { Setup }
+
+// Lists each set's items, with any width after a colon.
+fn shown(design: Design) -> List<Text> {
+  design.variants().map(variant => variant.items.map(described).join("|"))
+}
+
+fn described(item: Item) -> Text { item.name + (item.width_at_100.map(it => ":{it}") else "") }
+
+fn loaded(text: Str) -> List<Text> { shown(with_table(four_words(), text)) }
+
+fn refusal(text: Str, design: Design) -> Text {
+  _ = read(text, design) catch e { return "{e.line}: {e.problem}" }
+  "taken"
+}
+
+test "a table gives each set its names and widths, however it's spelled" {
+  text = each(five_sets, five_sets_with_tabs, five_sets.replace("\n", "\r"))
+  expect read(text, four_words()).names == ["s1", "s2", "s3", "s4", "s5"]
+  expect loaded(text) == [
+    "beaker|beetle|speaker|carriage",
+    "candle|candy|handle|pear",
+    "cat|caterpillar|acrobat|moon",
+    "HAMMER:445|hammock|clamor|telescope",
+    "lamp|lamb|stamp|lamp",
+  ]
+}
+
+test "a cell may be quoted, and white space around it is dropped" {
+  (text, name) = each(
+    ("set,cohort\na,\"salt, fine\"", "salt, fine"),
+    ("set,cohort\na , \" salt, fine \" ", "salt, fine"),
+    ("\u{feff}\"set\",\"cohort\"\na,\"say \"\"ah\"\"\"", "say \"ah\""),
+    ("set,cohort\na,\u{a0}ice\tcream\u{3000}", "ice\tcream"),
+    ("set\tcohort\na\tsalt, fine", "salt, fine"),
+    ("set\tcohort\na\t\"salt, fine\"", "salt, fine"),
+    ("set\tcohort\na\t5\" nail", "5\" nail"),
+    ("set\tcohort width\tcohort\na\t\t\"x\"", "x"),
+    ("set,cohort\na, {"蜡".repeat(40)} ", "蜡".repeat(40)),
+  )
+  expect loaded(text) == ["target|{name}|rhyme|unrelated"]
+}
+
+test "empty rows, empty cells at a row's end and the first heading don't matter" {
+  text = each(
+    "\n\t\t\n,,\n\"\",\"\"\nset,cohort\n , \na,beetle",
+    "\u{feff}\n \t\nset\tcohort\n\na\tbeetle\n",
+    "set,cohort,,\na,beetle,,,,",
+    "set,cohort,cohort width\na,beetle",
+    "\tcohort\na\tbeetle",
+    "cohort,cohort\na,beetle",
+    "cohort width,cohort\n7,beetle",
+  )
+  expect loaded(text) == ["target|beetle|rhyme|unrelated"]
+}
+
+test "a table with a mistake is refused, with its line" {
+  bad_width = "5: The width for “target” has to be a whole number from 1 to 10000, or empty."
+  labels = "isn't an item's label. The layout has: target; cohort; rhyme; unrelated."
+  (good, bad, message) = each(
+    ("set,target", "set,targte", "1: The heading “targte” {labels}"),
+    ("rhyme", "", "1: The heading “” {labels}"),
+    ("rhyme", "cohort", "1: The heading “cohort” is there twice."),
+    ("rhyme", "target width", "1: The heading “target width” is there twice."),
+    ("set,target,", "set,", "1: The column “target width” needs a column “target”."),
+    ("handle", "", "3: The cell for “rhyme” is empty."),
+    (",handle,pear,", "", "3: The cell for “rhyme” is empty."),
+    ("handle", "h".repeat(41), "3: The cell for “rhyme” has more than 40 characters."),
+    ("handle", "\"handle", "3: A quote isn't closed."),
+    ("moon,", "moon,,x", "4: There are 7 cells, but only 6 headings."),
+    ("445", "0", bad_width),
+    ("445", "10001", bad_width),
+    ("445", "44.5", bad_width),
+    ("445", "wide", bad_width),
+    ("s5", "s1", "6: The set on line 2 is named “s1” too."),
+    ("s5", "\n,,\n s1 ", "8: The set on line 2 is named “s1” too."),
+    ("s5", " ", "6: The set's name is empty."),
+    ("s5", "s".repeat(41), "6: The set's name has more than 40 characters."),
+    ("pear,\ns3,cat", "\"pe\nar\",\ns3,", "5: The cell for “target” is empty."),
+  )
+  text = five_sets.replace(good, bad).replace("\n", each("\n", "\r\n"))
+  expect refusal(text, four_words()) == message
+}
+
+test "a stray quote between commas is refused" {
+  text = five_sets.replace("handle", each("han\"dle", "\"han\"dle"))
+  expect refusal(text, four_words()).starts_with("3: A quote is out of place.")
+}
+
+test "a table has 1 to 200 sets" {
+  expect refusal(" \n", four_words()) == "1: The table is empty."
+  expect refusal(many_sets(0), four_words()) == "1: There are no sets under the headings."
+  expect loaded(many_sets(200)).size == 200
+  expect refusal(many_sets(201), four_words()) == "202: A table can have at most 200 sets."
+}
+
+test "a box takes a name and keeps its size, and can't have a width" {
+  pictures = Example.visual_world.design(Setup {})
+  design = with_table(pictures, "set,cohort\na,beetle")
+  expect shown(design) == ["target|beetle|rhyme|unrelated"]
+  expect design.variant(0).items.all(item => item.shape == :box(:pixels(260), :pixels(260)))
+  expect refusal("set,cohort,cohort width\na,beetle,", pictures)
+    == "1: “cohort” is a box, so there can't be a column “cohort width”."
+}
+
+test "the table is written as it was loaded, or as just the headings" {
+  expect write(with_table(four_words(), five_sets)) == "{five_sets}\n"
+  expect write(four_words()) == "set,target,cohort,rhyme,unrelated\n"
+}
+
+fn words(names: [Name]) -> Design {
+  var design = Design(Setup {}, 6)
+  for name in names { _ = design.add(name, usual_word, 0) }
+
+  design
+}
+
+test "items that share a name go by their labels" {
+  design = words(["L", "L"])
+  expect shown(with_table(design, "set,L #2,L #2 width\na,T,50")) == ["L|T:50"]
+  expect refusal("set,L\na,T", design).ends_with("The layout has: L #1; L #2.")
+}
+
+test "an item's label isn't mistaken for another's widths" {
+  design = words(["bar", "bar width"])
+  expect shown(with_table(design, "set,bar,bar width\na,T,50")) == ["T|50"]
+  expect shown(with_table(design, "set,bar,bar #1 width\na,T,50")) == ["T:50|bar width"]
+}
+
+fn reads_back(roles: [Name], names: [TrimmedName], cells: [Cell]) -> Bool {
+  var design = words(roles)
+  columns = design.items[1..].map(item => Column { item_id: item.id, cells })
+  sets = Sets.of(names, columns) else return true
+  design.use_sets(sets)
+  read(write(design), design) == sets
+}
+
+test "any sets read back from the table that's written" (
+  roles: [Name; 3],
+  names: [TrimmedName; 2],
+  cells: [Cell; 2],
+) {
+  expect reads_back(roles, names, cells)
+}
+
+fn awkward() -> Name {
+  each("a", "a width", "a #2 width", "a, \"b\"", "set", "a\tb", "a\nb", "\u{feff}a", " a")
+}
+
+test "the table reads back whatever the items are called" {
+  cells = [Cell { name: "x,\n\"y\"", width_at_100: 7 }, Cell { name: "-ing\ts" }]
+  expect reads_back([awkward(), "a", awkward()], [",", "\""], cells)
+}
