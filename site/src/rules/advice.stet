@@ -4,22 +4,51 @@ import ./layout
 import ./rotation
 import ./setup { TrackerError }
 
-// Returns the largest tracker error at which no regions overlap, in any rotation. Returns none if
-// some overlap even with a perfect tracker.
+// Returns the largest tracker error at which no regions overlap, in any rotation of any set.
+// Returns none if some overlap even with a perfect tracker.
 pub fn tolerated_error(design: Design) -> TrackerError? {
   claim match result {
     some(error) =>
-      stay_apart(design, error) and (error == 10 or not stay_apart(design, error + 0.01))
+      all_stay_apart(design, error) and (error == 10 or not all_stay_apart(design, error + 0.01))
+    none => not all_stay_apart(design, 0)
+  }
+
+  // This goes around the sets until all have passed in a row. Only one that fails needs a search.
+  count = design.variant_count()
+  var error: TrackerError = 10, index: Size = 0, passed = 0
+  while passed < count {
+    variant = design.variant(index)
+    if not tolerates(copy variant, error) {
+      error = try tolerated_below(variant, error)
+      passed = 0
+    }
+
+    passed += 1
+    index = (index + 1) % count
+  }
+
+  error
+}
+
+spec fn all_stay_apart(design: Design, error: TrackerError) -> Bool {
+  every index in 0..design.variant_count() { stay_apart(design.variant(index), error) }
+}
+
+fn tolerated_below(design: Design, limit: TrackerError) -> TrackerError? {
+  proved require not stay_apart(design, limit)
+  claim match result {
+    some(error) =>
+      error < limit and stay_apart(design, error) and not stay_apart(design, error + 0.01)
     none => not stay_apart(design, 0)
   }
 
   if not tolerates(design, 0) { return none }
 
   // Regions only grow with the error, so the answer can be found by halves, in hundredths.
-  var safe = 0, too_much = 1001
+  var safe = 0, too_much = Int(limit.units)
   while too_much - safe > 1 {
-    invariant 0 <= safe < too_much <= 1001 and stay_apart(design, TrackerError.units(safe))
-    invariant too_much == 1001 or not stay_apart(design, TrackerError.units(too_much))
+    invariant 0 <= safe < too_much <= limit.units and stay_apart(design, TrackerError.units(safe))
+    invariant not stay_apart(design, TrackerError.units(too_much))
 
     middle = (safe + too_much) / 2
     if tolerates(copy design, TrackerError.units(middle)) {
@@ -43,17 +72,19 @@ fn tolerates(take design: Design, error: TrackerError) -> Bool {
   rotation.rotations(design).all(items => layout.lay_out(design, items).overlaps.is_empty())
 }
 
-// Looks for the smallest resizing of all the rings that clears every rotation. If there's none, it
-// tries again with each ring's items spaced evenly.
+// Looks for the smallest resizing of all the rings that clears every rotation of every set. If
+// there's none, it tries again with each ring's items spaced evenly.
 pub fn repaired(design: Design) -> Design? {
   // A design that's said to fit really does, and on the same equipment.
   claim if result is some(mended) {
-    mended.setup == design.setup and every items in rotation.rotations(mended) {
-      layout.lay_out(mended, items).is_clear(design.setup)
+    mended.setup == design.setup and every index in 0..mended.variant_count() {
+      every items in rotation.rotations(mended.variant(index)) {
+        layout.lay_out(mended.variant(index), items).is_clear(design.setup)
+      }
     }
   }
 
-  // It doesn't get there by dropping or shrinking an item.
+  // It doesn't get there by dropping or shrinking an item, or by dropping a set.
   claim if result is some(mended) { is_rearranged(mended, design) }
 
   resized(design) else resized(evenly_spaced(design))
@@ -62,6 +93,7 @@ pub fn repaired(design: Design) -> Design? {
 // Only the rings' radii and the items' places differ.
 spec fn is_rearranged(after: Design, before: Design) -> Bool {
   after.start == before.start
+    and after.sets == before.sets
     and after.rings.size == before.rings.size
     and after.items.size == before.items.size
     and every index, item in before.items { rotation.is_moved(after.items[index], item) }
@@ -70,12 +102,29 @@ spec fn is_rearranged(after: Design, before: Design) -> Bool {
 fn resized(design: Design) -> Design? {
   // Each step moves the widest ring by a tenth of a degree, and the others in proportion.
   widest = F64(design.rings.max() else panic("a design has a ring"))
+  var suspect: Size = 0
   for step in 0..450 {
     for radius in [widest + F64(step) / 10.0, widest - F64(step) / 10.0] {
       if not (0.5 <= radius <= 45.0) { continue }
       candidate = scaled(design, radius / widest)
-      if is_clear(candidate) { return candidate }
+      suspect = faulty_variant(candidate, suspect) else return candidate
     }
+  }
+
+  none
+}
+
+// A set that spoiled one size will probably spoil the next, so the search starts at `suspect`.
+fn faulty_variant(design: Design, suspect: Size) -> Size? {
+  claim (result is none)
+    == every index in 0..design.variant_count() { is_clear(design.variant(index)) }
+
+  for index in suspect..design.variant_count() {
+    if not is_clear(design.variant(index)) { return index }
+  }
+
+  for index in 0..min(suspect, design.variant_count()) {
+    if not is_clear(design.variant(index)) { return index }
   }
 
   none

@@ -1,5 +1,5 @@
 import ./design { Radius }
-import ./helpers { Sketch, bench, sketched }
+import ./helpers { Sketch, bench, five_sets, four_words, sketched, with_table }
 import ./item { Place, usual_box }
 import ./setup { Setup }
 
@@ -61,4 +61,40 @@ test "a repair clears every rotation, and only moves things" (a: Sketch, b: Sket
   expect layout.layouts(mended).all(it => it.is_clear(design.setup))
   expect mended.setup == design.setup
   expect mended.items.map(it => (it.name, it.shape)) == design.items.map(it => (it.name, it.shape))
+}
+
+test "the advice covers every set, and not the layout's own names" {
+  expect tolerated_error(four_words()) == 0.61
+  study = with_table(four_words(), five_sets)
+  expect tolerated_error(study) == 0.06
+  mended = try repaired(study)
+  expect mended.rings[0] == 6.7 and mended.sets == study.sets and tolerated_error(mended) == 0.54
+
+  short = with_table(four_words(), "set,target,cohort,rhyme,unrelated\na,w,x,y,z")
+  expect (try tolerated_error(short)) > 0.61
+}
+
+type Width = Int where 100 <= it <= 900
+
+fn with_widths(widths: [Width]) -> Design {
+  var text = "set,target,target width\n"
+  for index, width in widths { text.add("s{index},word,{width}\n") }
+
+  with_table(four_words(), text)
+}
+
+test "a study tolerates what its worst set does, wherever that is in the table" (
+  widths: [Width; 4],
+) {
+  study = with_widths(widths)
+  alone = study.variants().map(variant => tolerated_error(variant))
+  worst = if alone.has(none) { none } else { alone.filter_map(it => it).min().map(it => it) }
+  expect tolerated_error(study) == worst
+}
+
+test "a study needs the rings that its widest word does" (widths: [Width; 4]) {
+  widest = with_widths([try widths.max()])
+  mended = try repaired(with_widths(widths))
+  expect mended.rings == (try repaired(widest)).rings
+  expect mended.variants().flat_map(layout.layouts).all(it => it.is_clear(Setup {}))
 }
