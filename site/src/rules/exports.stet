@@ -6,6 +6,8 @@ import ./full_set { rows_by_rotation }
 import ./layout { Layout }
 import ./measurement { Measurement }
 import ./pixels { Rect }
+import ./set_exports
+import ./sets { Sets }
 import ./setup { Setup }
 
 pub table Export | label: Str   | file_name: Str {
@@ -15,6 +17,25 @@ pub table Export | label: Str   | file_name: Str {
 }
 
 pub fn Export.contents(self, design: Design) -> Text {
+  if design.sets is some(sets) { @by_set(design, sets) } else { @without_sets(design) }
+}
+
+fn Export.by_set(self, design: Design, sets: Sets) -> Text {
+  proved require design.sets == sets
+  claim match self {
+    :regions => reads_as(result, set_exports.region_table(design, sets))
+    :trials => reads_as(result, set_exports.trial_table(design, sets))
+    :everything => json.means(result, set_exports.study_report(design, sets))
+  }
+
+  match self {
+    :regions => csv_text(set_exports.region_table(design, sets))
+    :trials => csv_text(set_exports.trial_table(design, sets))
+    :everything => json.pretty(json.encode(set_exports.study_report(design, sets)))
+  }
+}
+
+fn Export.without_sets(self, design: Design) -> Text {
   // Each file reads back as the whole of its table or its report.
   claim match self {
     :regions => reads_as(result, region_table(rows_by_rotation(design)))
@@ -29,7 +50,7 @@ pub fn Export.contents(self, design: Design) -> Text {
   }
 }
 
-const region_columns: List<Text> = [
+pub const region_columns: List<Text> = [
   "rotation", "position", "label", "name", "kind", "left", "top", "right", "bottom",
   "region_left", "region_top", "region_right", "region_bottom", "font_px", "eccentricity_deg",
   "width_deg", "height_deg", "off_screen", "overlaps_with",
@@ -54,7 +75,7 @@ fn region_table(rotations: [List<Measurement>]) -> List<List<Text>> {
   lines
 }
 
-spec fn is_region_line(line: [Text], rotation: Int, row: Measurement) -> Bool {
+pub spec fn is_region_line(line: [Text], rotation: Int, row: Measurement) -> Bool {
   line.size == 19
     and line[0].to_int() == rotation
     and line[1].to_int() == row.position
@@ -75,7 +96,7 @@ spec fn are_edges(cells: [Text], rect: Rect) -> Bool {
     and cells[3].to_int() == rect.bottom
 }
 
-fn region_cells(rotation: Int, row: Measurement) -> List<Text> {
+pub fn region_cells(rotation: Int, row: Measurement) -> List<Text> {
   claim is_region_line(result, rotation, row)
 
   var cells: List<Text> = ["{rotation}", "{row.position}", row.label, row.name, row.kind.name]
@@ -93,17 +114,26 @@ fn trial_table(layouts: [Layout]) -> List<List<Text>> {
   claim result.size == 1 + layouts.size and every line in result { line.size > 0 }
   claim every index, shown in layouts { is_trial_line(result[index + 1], index + 1, shown) }
 
-  positions = List.filled_by(layouts.size, index => "position_{index + 1}")
-  labels = List.filled_by(layouts.size, index => "label_{index + 1}")
-  var lines: List<List<Text>> = [["rotation"] + positions + ["overlaps"] + labels]
+  var lines: List<List<Text>> = [trial_columns(layouts.size)]
   for index, shown in layouts { lines.push(trial_cells(index + 1, shown)) }
 
   lines
 }
 
+pub fn trial_columns(count: Size) -> List<Text> {
+  ["rotation"]
+    + numbered_columns("position", count)
+    + ["overlaps"]
+    + numbered_columns("label", count)
+}
+
+pub fn numbered_columns(name: Str, count: Size) -> List<Text> {
+  List.filled_by(count, index => "{name}_{index + 1}")
+}
+
 // A line has the name in each position, all of the rotation's overlaps, and then the label in each
 // position. Only a label stands for just one item.
-spec fn is_trial_line(line: [Text], rotation: Int, shown: Layout) -> Bool {
+pub spec fn is_trial_line(line: [Text], rotation: Int, shown: Layout) -> Bool {
   count = shown.targets.size
   line.size == 2 * count
     and line[0].to_int() == rotation
@@ -112,7 +142,7 @@ spec fn is_trial_line(line: [Text], rotation: Int, shown: Layout) -> Bool {
     and every at in 1..count { line[count + at] == shown.label(at) }
 }
 
-fn trial_cells(rotation: Int, shown: Layout) -> List<Text> {
+pub fn trial_cells(rotation: Int, shown: Layout) -> List<Text> {
   claim is_trial_line(result, rotation, shown)
 
   var cells: List<Text> = ["{rotation}"]
@@ -159,10 +189,10 @@ fn csv_text(lines: [List<Text>]) -> Text {
   file.take_text()
 }
 
-data Report is Json { setup: Setup, rotations: List<ReportedRotation> }
-data ReportedRotation { rotation: Int, targets: List<Measurement> }
+pub data Report is Json { setup: Setup, rotations: List<ReportedRotation> }
+pub data ReportedRotation { rotation: Int, targets: List<Measurement> }
 
-fn report(setup: Setup, rotations: [List<Measurement>]) -> Report {
+pub fn report(setup: Setup, rotations: [List<Measurement>]) -> Report {
   claim result.setup == setup and result.rotations.size == rotations.size
   claim every index, reported in result.rotations {
     reported.rotation == index + 1 and reported.targets == rotations[index]

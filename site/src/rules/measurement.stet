@@ -24,6 +24,8 @@ pub data Measurement {
   height_deg: Degrees,
   off_screen: Bool,
   overlaps_with: List<Text>,
+  // Only the rows of a stimulus set have this.
+  role: Text? = none,
 }
 
 pub Measurement is Fields

@@ -1,0 +1,121 @@
+import csv
+import ./exports { Export }
+import ./helpers {
+  Sketch, five_sets, five_sets_with_tabs, four_words, sketched, with_table, with_width,
+}
+import ./item { Item, Name, WordWidth }
+
+fn study() -> Design { with_table(four_words(), five_sets) }
+
+fn table_in(file: Export, design: Design) -> List<List<Text>> {
+  csv.rows(file.contents(design), ',')
+}
+
+fn files(design: Design) -> List<Text> { Export.all.map(file => file.contents(design)) }
+
+test "regions.csv has the set first and the role last" {
+  lines = Export.regions.contents(study()).lines().map(line => Text(line))
+  expect lines.size == 101
+  expect lines[0] == "set,{Export.regions.contents(four_words()).lines()[0]},role"
+  expect lines[61].starts_with("s4,1,0,start cross,+,") and lines[61].ends_with(",start cross")
+  expect lines[62]
+    == "s4,1,1,HAMMER,HAMMER,word,1023,336,1246,396,965,271,1314,457,50,5.99,5.39,1.45,false,"
+      + "telescope,target"
+}
+
+test "trials.csv has the set first and the roles last" {
+  lines = Export.trials.contents(study()).lines().map(line => Text(line))
+  expect lines.size == 21
+  expect lines[0]
+    == "set,rotation,position_1,position_2,position_3,position_4,overlaps,"
+      + "label_1,label_2,label_3,label_4,role_1,role_2,role_3,role_4"
+  expect lines[11]
+    == "s3,3,acrobat,moon,cat,caterpillar,acrobat & caterpillar,acrobat,moon,cat,caterpillar,"
+      + "rhyme,unrelated,target,cohort"
+  expect lines[18]
+    == "s5,2,lamp,lamp,lamb,stamp,,lamp #4,lamp #1,lamb,stamp,unrelated,target,cohort,rhyme"
+}
+
+test "regions.json has each set's rotations, with the rectangles and roles of regions.csv" {
+  file = json.parse(Export.everything.contents(study()))
+  expect not file.at("rotations").has_value() and file.at("setup").at("width_px").int() == 1920
+
+  var found = List<List<Text>>()
+  for set in file.at("sets").items() {
+    for rotation in set.at("rotations").items() {
+      for target in rotation.at("targets").items() {
+        var cells: List<Text> = [set.at("set").text(), "{rotation.at("rotation").int()}"]
+        for rect in ["stimulus", "region"] {
+          for edge in ["left", "top", "right", "bottom"] {
+            cells.push("{target.at(rect).at(edge).int()}")
+          }
+        }
+
+        found.push(cells + [target.at("role").text()])
+      }
+    }
+  }
+
+  expect found == table_in(:regions, study())[1..].map(row => row[..2] + row[6..14] + row[20..])
+}
+
+test "the order of a table's columns, and the layout's own width for one, change no file" {
+  expect files(with_table(four_words(), five_sets_with_tabs)) == files(study())
+  expect files(with_width(study(), 1, 900)) == files(study())
+}
+
+// With so few, items often share a name, and so get numbered labels.
+type Word = cat | caterpillar | lamp
+data Typed { word: Word, width: WordWidth? }
+
+// Gives the first and third of three items a column, and the third, which is a word, widths too.
+fn typed_table(rows: [(Word, Typed)]) -> Text {
+  var text = "set,item 2 width,item 0,item 2\n"
+  for index, (first, third) in rows {
+    text.add("s{index},{third.width.map(it => "{it}") else ""},{first.name},{third.word.name}\n")
+  }
+
+  text
+}
+
+fn retype(edit design: Design, id: Int, word: Word, width: WordWidth?) {
+  item = design.find(id) else panic("no item has that id")
+  design.update(Item { ..item, name: word.name, width_at_100: width })
+}
+
+test "each set exports what retyping it would, and each item keeps its role" (
+  setup: Setup,
+  sketches: [Sketch; 3],
+  own_width: WordWidth?,
+  rows: [(Word, Typed); 2],
+) {
+  last = Sketch { ..sketches[2], is_word: true }
+  plain = with_width(sketched(setup, [sketches[0], sketches[1], last]), 3, own_width)
+  design = with_table(plain, typed_table(rows))
+
+  // The layout's own files have each role where the set has that item.
+  (own_regions, own_trials) = (table_in(:regions, plain), table_in(:trials, plain))
+  var regions = List<List<Text>>(), trials = List<List<Text>>()
+  for index, (first, third) in rows {
+    var retyped = copy plain
+    retype(edit retyped, 1, first, none)
+    retype(edit retyped, 3, third.word, third.width)
+    for at, line in table_in(:regions, retyped) {
+      if at > 0 { regions.push(["s{index}"] + line + [own_regions[at][2]]) }
+    }
+
+    for at, line in table_in(:trials, retyped) {
+      if at > 0 { trials.push(["s{index}"] + line + own_trials[at][5..]) }
+    }
+  }
+
+  expect table_in(:regions, design)[1..] == regions
+  expect table_in(:trials, design)[1..] == trials
+}
+
+test "items that share a name in the layout have their labels as roles" {
+  var design = study()
+  design.update((try design.find(3)).renamed("cohort"))
+  expect table_in(:trials, design)[1][7..]
+    == ["beaker", "beetle", "speaker", "carriage", "target", "cohort #2", "cohort #3", "unrelated"]
+}
