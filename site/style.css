@@ -105,8 +105,9 @@ main {
 .swatch { flex: none; width: 0.7rem; height: 0.7rem; border: 2px solid var(--tint); background: var(--tint) }
 .swatch.word { height: 0.5rem; background: none }
 
-dialog.export { width: min(60rem, 100vw - 2rem); max-width: none; --code-max-height: 36dvh }
-dialog.export .stack > * { min-width: 0; margin-block: 0 }
+dialog:is(.export, .sets) { width: min(60rem, 100vw - 2rem); max-width: none; --code-max-height: 36dvh }
+dialog:is(.export, .sets) .stack > * { min-width: 0; margin-block: 0 }
+dialog.sets .alert, #set-note { overflow-wrap: anywhere }
 
 /* This keeps notices off the inspector. */
 @media (width >= 66rem) {

@@ -8,6 +8,7 @@ import ./rules/item { Item, Name, Place, Shape }
 import ./rules/layout
 import ./rules/setup { Setup }
 
+var chosen_set: Text? = none
 var chosen_rotation = 0
 var selected_id: Int? = none
 var dragged: Drag? = none
@@ -27,7 +28,10 @@ pub live can_redo = @history.can_redo()
 pub live is_dragging = @dragged is not none
 pub live design = with_drag(@saved.value, @dragged)
 pub live selected = if @selected_id is some(id) { @design.find(id) } else { none }
-pub live layouts = layout.layouts(@design)
+
+// A set is chosen by its name, so it stays in sight when its table is mended and loaded again.
+pub live set_index: Size = @design.sets?.names.find_where(name => @chosen_set == name) else 0
+pub live layouts = layout.layouts(@design.variant(@set_index))
 
 // There may be fewer rotations than when this one was chosen. With no items, there are none.
 pub live rotation = if @chosen_rotation < @layouts.size { @chosen_rotation } else { 0 }
@@ -45,6 +49,8 @@ pub fn drop() {
   drag = @dragged.take() else return
   change(it => drag.apply(edit it))
 }
+
+pub fn show_set(name: Str) { @chosen_set = name }
 
 pub fn show_rotation(index: Int) { @chosen_rotation = index }
 
@@ -72,6 +78,7 @@ pub fn redo() {
 pub fn open(other: Design) {
   change(it => it = other)
   select(none)
+  @chosen_set = none
   show_rotation(0)
 }
 

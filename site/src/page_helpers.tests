@@ -1,7 +1,7 @@
 import json
 import test_tabs { BrowserTab, css, open_blank_tab }
 import ./rules/design { Design }
-import ./rules/helpers { bench }
+import ./rules/helpers { bench, five_sets, four_words, with_table }
 import ./rules/examples { Example }
 import ./rules/exports { Export }
 import ./rules/item { Place }
@@ -33,6 +33,23 @@ pub fn open_file(tab: BrowserTab, name: Str, text: Str) {
   tab.add_file(name, "application/json", text.bytes)
   tab.type(css("input[type=file]"), name)
 }
+
+pub fn paste_table(tab: BrowserTab, text: Str) {
+  tab.press_in("Table of sets", "ctrl+a")
+  tab.paste("Table of sets", text)
+}
+
+pub fn load_table(tab: BrowserTab, text: Str) {
+  if tab.count(css("dialog")) == 0 { tab.click("Stimulus sets") }
+  paste_table(tab, text)
+  tab.click("Load table")
+}
+
+// The ticket's four words, with its five sets.
+pub fn open_study() -> BrowserTab { open_design(with_table(four_words(), five_sets)) }
+
+// Returns the names in the drawing, by position.
+pub fn drawn_names(tab: BrowserTab) -> Text { tab.texts(css(".stimulus > text")).join("|") }
 
 // Downloads the three exports, and returns their text.
 pub fn exports_of(tab: BrowserTab) -> List<Text> {

@@ -28,6 +28,7 @@ pub view Inspector(item: Item) {
       "Here it's {measured.width_deg}° × {measured.height_deg}°, "
       "or {measured.stimulus.width()} × {measured.stimulus.height()} px."
     </p>
+    <SetNote item={item} shown_name={measured.name}/>
     <div class="pair">
       <label on.change={explain_refusal(event, name_hint, takes_decimals: false)}>
         "Name"
@@ -46,6 +47,16 @@ pub view Inspector(item: Item) {
     </div>
     <PlaceFields place={item.place} on.change={editor.move(item.id, value)}/>
   </section>
+}
+
+// The fields are the layout's, so they may not match the drawing.
+view SetNote(item: Item, shown_name: Str) {
+  if editor.design.sets?.column_of(item.id) is not none {
+    <p class="muted" id="set-note">
+      "In this set it's " <b>{shown_name}</b> ". The name below is its role"
+      if item.shape is :word(_) { ", and only the table gives its widths." } else { "." }
+    </p>
+  }
 }
 
 // The name is selected, so that typing replaces it.

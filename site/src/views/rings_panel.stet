@@ -80,8 +80,7 @@ view Ring(ring: Size, radius: Radius) {
 
 view Chip(item: Item) {
   is_selected = editor.selected?.id == item.id
-  position = editor.shown.position_of(item) else return
-  label = editor.shown.label(position)
+  label = editor.design.role_of(item)
 
   <button
     class="plain item-chip tint-{item.id % tint_count}"

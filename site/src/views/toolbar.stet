@@ -10,12 +10,15 @@ import ../editor
 import ../rules/design { Design }
 import ../rules/examples { Example, loses_work }
 import ./export_dialog { ExportDialog }
+import ./sets_dialog { SetsDialog }
 
-// A layout takes a few kilobytes. This keeps a recording that's chosen by mistake from being read.
-const max_file_bytes = 1_000_000
+// The largest layout, with its sets, takes under 2 MB. This keeps a recording that's chosen by
+// mistake from being read.
+const max_file_bytes = 4_000_000
 
 pub view Toolbar() {
   var is_exporting = false
+  var is_editing_sets = false
 
   <div class="toolbar">
     <button
@@ -54,10 +57,12 @@ pub view Toolbar() {
     <button class="ghost" data-tip="Save this layout as a file" on.click={save_file()}>
       "Save"
     </button>
+    <button class="ghost" on.click={@is_editing_sets = true}>"Stimulus sets"</button>
     <button class="primary" disabled={editor.layouts.is_empty()} on.click={@is_exporting = true}>
       "Export"
     </button>
   </div>
+  if @is_editing_sets { <SetsDialog on.close={@is_editing_sets = false}/> }
   if @is_exporting { <ExportDialog on.close={@is_exporting = false}/> }
 }
 
@@ -85,10 +90,14 @@ action open_example(example: Example) {
   editor.open(example.design(editor.design.setup))
 }
 
+pub fn read_text(file: File) -> Text? {
+  if Files.size(file) <= max_file_bytes { await Files.read_text(file) } else { none }
+}
+
 action open_file(file: File) {
   restart if running
 
-  text = if Files.size(file) <= max_file_bytes { await Files.read_text(file) } else { none }
+  text = await read_text(file)
   if Design.read(text else "") is some(design) {
     if not await may_open(design) { return }
     editor.open(design)
