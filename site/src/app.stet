@@ -7,6 +7,7 @@ import ./keys
 import ./views/details { Details }
 import ./views/filmstrip { Filmstrip }
 import ./views/rings_panel { RingsPanel }
+import ./views/set_picker { SetPicker }
 import ./views/setup_panel { SetupPanel }
 import ./views/stage { Legend, Stage }
 import ./views/toolbar { Toolbar }
@@ -28,6 +29,7 @@ view Page() {
       <Verdict/>
       <Stage/>
       <Legend/>
+      <SetPicker/>
       <Filmstrip/>
       <Details/>
     </main>

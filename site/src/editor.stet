@@ -4,6 +4,7 @@ import extra/undo { History }
 import ./rules/design { Design }
 import ./rules/drag { Drag }
 import ./rules/examples { Example }
+import ./rules/faults { faults_by_set }
 import ./rules/item { Item, Name, Place, Shape }
 import ./rules/layout
 import ./rules/setup { Setup }
@@ -27,6 +28,11 @@ pub live can_redo = @history.can_redo()
 
 pub live is_dragging = @dragged is not none
 pub live design = with_drag(@saved.value, @dragged)
+
+// Checking every set takes too long for each move of the pointer, so that waits for a drag to end.
+pub live settled = @saved.value
+pub live set_faults = faults_by_set(@settled)
+
 pub live selected = if @selected_id is some(id) { @design.find(id) } else { none }
 
 // A set is chosen by its name, so it stays in sight when its table is mended and loaded again.

@@ -1,13 +1,31 @@
-// One sentence on the whole set of rotations. Its height is fixed, so that the drawing below it
-// doesn't move during a drag.
+// One sentence on all the rotations, or all the sets. Its height is fixed, so that the drawing
+// below it doesn't move during a drag.
 import icons { Icon }
 import widgets/toasts
 import ../editor
 import ../rules/advice
+import ../rules/faults { faults_in }
 
-live total = editor.layouts.size
-live confusable = editor.layouts.count(layout => not layout.overlaps.is_empty())
-live cut_off = editor.layouts.count(layout => not layout.cut_off(editor.design.setup).is_empty())
+// During a drag, only the set that's shown is checked.
+type Scope = layout | all_sets | shown_set
+
+live scope: Scope = if editor.design.sets is none {
+  :layout
+} else if editor.is_dragging {
+  :shown_set
+} else {
+  :all_sets
+}
+
+live checked = if @scope == :all_sets {
+  editor.set_faults
+} else {
+  editor.layouts.map(layout => faults_in([layout], editor.design.setup))
+}
+
+live is_empty = editor.layouts.is_empty()
+live confusable = @checked.count(faults => faults.overlaps > 0)
+live cut_off = @checked.count(faults => faults.is_cut_off)
 live is_faulty = @confusable + @cut_off > 0
 live tolerated = advice.tolerated_error(editor.design)
 
@@ -16,28 +34,34 @@ pub view Verdict() {
     <Icon name={if @is_faulty { icons.triangle_alert } else { icons.eye }}/>
     <div role="status">
       <strong><Headline/></strong>
-      if @total > 0 { <small><Headroom/></small> }
+      if not @is_empty { <small><Headroom/></small> }
     </div>
     if @is_faulty { <button on.click={repair()}>"Find rings that fit"</button> }
   </div>
 }
 
 view Headline() {
-  rotations = @total.with_noun("rotation", "rotations")
+  (total, everywhere) = match @scope {
+    :layout => (@checked.size.with_noun("rotation", "rotations"), "every rotation")
+    :all_sets => (@checked.size.with_noun("set", "sets"), "every set and rotation")
+    :shown_set => ("this set's {@checked.size.with_noun("rotation", "rotations")}", "this set")
+  }
 
-  if @total == 0 {
+  if @is_empty {
     "Add a word or a box to a ring to begin"
   } else if @confusable > 0 {
-    "Looks could be confused in {@confusable} of {rotations}"
+    "Looks could be confused in {@confusable} of {total}"
   } else if @cut_off > 0 {
-    "Something runs off the screen in {@cut_off} of {rotations}"
+    "Something runs off the screen in {@cut_off} of {total}"
   } else {
-    "Every item can be told apart, in every rotation"
+    "Every item can be told apart, in {everywhere}"
   }
 }
 
 view Headroom() {
-  if @tolerated is some(error) {
+  if @scope == :shown_set {
+    "The other sets are checked when you let go."
+  } else if @tolerated is some(error) {
     "The regions stay apart for a tracker error of up to {error}°."
   } else {
     "Regions would overlap even with no tracker error."

@@ -1,0 +1,35 @@
+// What's wrong with a rotation or a set, in brief, for the verdict and the warnings.
+import ./design { Design }
+import ./layout { Layout }
+import ./setup { Setup }
+
+pub data Faults { overlaps: Int, is_cut_off: Bool }
+
+pub fn Faults.is_clear(self) -> Bool { @overlaps == 0 and not @is_cut_off }
+
+pub fn faults_in(layouts: [Layout], setup: Setup) -> Faults {
+  claim (result.overlaps > 0) == any shown in layouts { not shown.overlaps.is_empty() }
+  claim result.is_clear() == every shown in layouts { shown.is_clear(setup) }
+
+  Faults {
+    overlaps: layouts.sum(shown => shown.overlaps.size),
+    is_cut_off: layouts.any(shown => not shown.cut_off(setup).is_empty()),
+  }
+}
+
+pub fn faults_by_set(design: Design) -> List<Faults> {
+  claim result.size == design.variant_count()
+  claim every set, faults in result {
+    faults == faults_in(layout.layouts(design.variant(set)), design.setup)
+  }
+
+  design.variants().map(variant => faults_in(layout.layouts(variant), design.setup))
+}
+
+// The harm to rule out is a set that passes, though one gaze sample could count for two targets.
+pub proof fn no_set_hides_an_overlap(design: Design, set: Size, shown: Layout, a: Size, b: Size, x: Int, y: Int) {
+  require set < design.variant_count(), layout.layouts(design.variant(set)).has(shown)
+  require a < b < shown.targets.size
+  require shown.targets[a].region.has(x, y), shown.targets[b].region.has(x, y)
+  claim faults_by_set(design)[set].overlaps > 0
+}
