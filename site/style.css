@@ -107,12 +107,16 @@ main {
 
 dialog:is(.export, .sets) { width: min(60rem, 100vw - 2rem); max-width: none; --code-max-height: 36dvh }
 dialog:is(.export, .sets) .stack > * { min-width: 0; margin-block: 0 }
+dialog.by-set.export { --code-max-height: 22dvh }
 dialog.sets .alert, #set-note { overflow-wrap: anywhere }
 
 /* This keeps notices off the inspector. */
 @media (width >= 66rem) {
   .toasts { --toasts-inset: auto 19rem 1rem auto }
 }
+
+/* The notes on sets make the Export dialog so tall that a notice would cover its buttons. */
+:root:has(dialog.by-set) .toasts { --toasts-inset: 1rem 1rem auto auto }
 
 @media (width < 66rem) {
   .app { grid-template: "top top" "main main" "setup items" / minmax(0, 1fr) minmax(0, 1fr); height: auto }

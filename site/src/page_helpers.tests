@@ -51,11 +51,12 @@ pub fn open_study() -> BrowserTab { open_design(with_table(four_words(), five_se
 // Returns the names in the drawing, by position.
 pub fn drawn_names(tab: BrowserTab) -> Text { tab.texts(css(".stimulus > text")).join("|") }
 
-// Downloads the three exports, and returns their text.
+// Downloads the exports that are offered, and returns their text.
 pub fn exports_of(tab: BrowserTab) -> List<Text> {
   var files = List<Text>()
   tab.click("Export")
   for kind in Export.all {
+    if kind == :lists and not tab.is_visible(kind.label) { continue }
     tab.click(kind.label)
     tab.click("Download {kind.file_name}")
     files.push((tab.downloads().last() else panic("nothing was downloaded")).text())

@@ -13,10 +13,17 @@ import ./setup { Setup }
 pub table Export | label: Str   | file_name: Str {
   regions        | "Regions"    | "regions.csv"
   trials         | "Trial list" | "trials.csv"
+  lists          | "Lists"      | "lists.csv"
   everything     | "JSON"       | "regions.json"
 }
 
+pub fn offered(design: Design) -> List<Export> {
+  Export.all.filter(file => file != :lists or design.sets is not none)
+}
+
 pub fn Export.contents(self, design: Design) -> Text {
+  require self != :lists or design.sets is not none
+
   if design.sets is some(sets) { @by_set(design, sets) } else { @without_sets(design) }
 }
 
@@ -25,12 +32,14 @@ fn Export.by_set(self, design: Design, sets: Sets) -> Text {
   claim match self {
     :regions => reads_as(result, set_exports.region_table(design, sets))
     :trials => reads_as(result, set_exports.trial_table(design, sets))
+    :lists => reads_as(result, set_exports.list_table(design, sets))
     :everything => json.means(result, set_exports.study_report(design, sets))
   }
 
   match self {
     :regions => csv_text(set_exports.region_table(design, sets))
     :trials => csv_text(set_exports.trial_table(design, sets))
+    :lists => csv_text(set_exports.list_table(design, sets))
     :everything => json.pretty(json.encode(set_exports.study_report(design, sets)))
   }
 }
@@ -40,12 +49,14 @@ fn Export.without_sets(self, design: Design) -> Text {
   claim match self {
     :regions => reads_as(result, region_table(rows_by_rotation(design)))
     :trials => reads_as(result, trial_table(layout.layouts(design)))
+    :lists => false
     :everything => json.means(result, report(design.setup, rows_by_rotation(design)))
   }
 
   match self {
     :regions => csv_text(region_table(rows_by_rotation(design)))
     :trials => csv_text(trial_table(layout.layouts(design)))
+    :lists => panic("only a design with sets has lists")
     :everything => json.pretty(json.encode(report(design.setup, rows_by_rotation(design))))
   }
 }

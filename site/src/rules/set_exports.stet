@@ -6,6 +6,7 @@ import ./exports {
   report, trial_cells, trial_columns,
 }
 import ./layout
+import ./lists { rotation_lists }
 import ./measurement { Measurement }
 import ./roles { roles_by_rotation, rows_in_set }
 import ./sets { Sets }
@@ -37,6 +38,18 @@ pub fn trial_table(design: Design, sets: Sets) -> List<List<Text>> {
 
   var lines: List<List<Text>> = [set_trial_columns(design.items.size)]
   for set in 0..sets.names.size { lines += trial_lines(design, sets, set) }
+
+  lines
+}
+
+pub fn list_table(design: Design, sets: Sets) -> List<List<Text>> {
+  proved require design.sets == sets
+
+  trials = List.filled_by(sets.names.size, set => trial_lines(design, sets, set))
+  var lines: List<List<Text>> = [["list"] + set_trial_columns(design.items.size)]
+  for list, rotations in rotation_lists(design.items.size, sets.names.size) {
+    for set, rotation in rotations { lines.push(["{list + 1}"] + trials[set][rotation]) }
+  }
 
   lines
 }

@@ -119,3 +119,50 @@ test "items that share a name in the layout have their labels as roles" {
   expect table_in(:trials, design)[1][7..]
     == ["beaker", "beetle", "speaker", "carriage", "target", "cohort #2", "cohort #3", "unrelated"]
 }
+
+test "lists.csv gives the sets their rotations in turn, and each list starts one later" {
+  lines = table_in(:lists, study())
+  expect lines.size == 21 and lines[0] == ["list"] + table_in(:trials, study())[0]
+  expect lines[1..].chunks(5).map(list => list.map(line => line[..3].join(":")).join(" ")) == [
+    "1:s1:1 1:s2:2 1:s3:3 1:s4:4 1:s5:1",
+    "2:s1:2 2:s2:3 2:s3:4 2:s4:1 2:s5:2",
+    "3:s1:3 3:s2:4 3:s3:1 3:s4:2 3:s5:3",
+    "4:s1:4 4:s2:1 4:s3:2 4:s4:3 4:s5:4",
+  ]
+  expect lines[19].join(",")
+    == "4,s4,3,clamor,telescope,HAMMER,hammock,telescope & HAMMER,clamor,telescope,HAMMER,hammock,"
+      + "rhyme,unrelated,target,cohort"
+}
+
+test "with four sets, each role takes each position once in each list" {
+  lines = table_in(:lists, with_table(four_words(), five_sets.lines()[..5].join("\n")))
+  expect lines.size == 17
+  for list in lines[1..].chunks(4) {
+    for column in 12..16 {
+      expect list.map(line => line[column]).sorted() == ["cohort", "rhyme", "target", "unrelated"]
+    }
+  }
+}
+
+type Sketches = List<Sketch> where 1 <= it.size <= 5
+type SetCount = Int where 1 <= it <= 11
+
+test "the lists have each trial once, and balance each role" (
+  sketches: Sketches,
+  set_count: SetCount,
+) {
+  rows = List.filled_by(set_count, index => "s{index},{"w".repeat(3 * index + 1)}")
+  design = with_table(sketched(Setup {}, sketches), "set,item 0\n{rows.join("\n")}")
+  (count, lines) = (sketches.size, table_in(:lists, design))
+  expect lines[1..].map(line => line[1..].join(",")).sorted()
+    == table_in(:trials, design)[1..].map(line => line.join(",")).sorted()
+
+  for number in 1..=count {
+    list = lines.filter(line => line[0] == "{number}")
+    expect list.map(line => line[1]) == List.filled_by(set_count, index => "s{index}")
+    for item in design.items {
+      times = List.filled_by(count, at => list.count(line => line[4 + 2 * count + at] == item.name))
+      expect times.sum() == set_count and (try times.max()) - (try times.min()) <= 1
+    }
+  }
+}

@@ -1,7 +1,7 @@
 import json
-import test_tabs { BrowserTab, css }
-import ../page_helpers { enter, open_design, open_two_boxes }
-import ../rules/helpers { woman_and_hammer }
+import test_tabs { BrowserTab, css, open_tab }
+import ../page_helpers { enter, load_table, open_design, open_study, open_two_boxes }
+import ../rules/helpers { five_sets, four_words, with_table, woman_and_hammer }
 
 with test_tabs
 
@@ -80,4 +80,49 @@ test "the dialog says how many words are counted in Courier, and not as a proble
   tab.click("Add a box")
   tab.click("Export")
   expect not tab.has_text(css("dialog"), "Courier")
+}
+
+test "with sets, the warnings and notes cover them all, and not just the one that's shown" {
+  set_time_limit(2m)
+  tab = open_study()
+  tab.click("Export")
+  expect tab.texts(css("dialog h2")) == ["Export 5 sets of 4 rotations"]
+  expect tab.texts(css("dialog .alert")) == [
+    "The regions have 4 overlaps. Every file says which items are involved.",
+    "5 sets don't divide evenly among 4 positions, so within a list a role takes some positions "
+      + "once more than others.",
+  ]
+  expect tab.texts(css("dialog [role=note]"))[0].starts_with("19 words are counted in Courier")
+  expect tab.has_text(css("dialog"), "shuffle its trials")
+  lists = download(tab, "Lists", "lists.csv")
+  expect lists.lines().size == 21 and lists.lines()[19].starts_with("4,s4,3,clamor,")
+  tab.click("Close")
+
+  load_table(tab, five_sets.lines()[..5].join("\n"))
+  tab.click("Export")
+  expect tab.count(css("dialog .alert.warning")) == 0
+  expect tab.has_text(css("dialog"), "shuffle its trials")
+}
+
+test "a word with no column counts in every set, and one that runs off the screen in any" {
+  tab = open_design(with_table(four_words(), "set,cohort,cohort width\na,w,50\nb,w,9000"))
+  tab.click("Export")
+  expect tab.texts(css("dialog [role=note]"))[0].starts_with("6 words are counted in Courier")
+  expect tab.has_text(css("dialog"), "runs off the screen")
+}
+
+test "there's a list for each item, and none without sets" {
+  set_time_limit(2m)
+  tab = open_study()
+  tab.click("Edit unrelated")
+  tab.click("Remove")
+  tab.click("Export")
+  expect download(tab, "Lists", "lists.csv").lines()[1..].map(line => line[..1]).join("")
+    == "111112222233333"
+
+  other = open_tab("/")
+  other.click("Stimulus sets")
+  other.click("Remove sets")
+  expect tab.texts(css("dialog [role=tab]")) == ["Regions", "Trial list", "JSON"]
+  expect tab.is_visible("Download regions.csv") and not tab.has_text(css("dialog"), "shuffle")
 }

@@ -142,6 +142,7 @@ test "sets survive a reload, and Save and Open, but a file with invalid ones is 
   tab = open_design(four_words())
   load_table(tab, five_sets)
   files = exports_of(tab)
+  expect files.size == 4
   tab.reload()
   expect exports_of(tab) == files
 
