@@ -129,6 +129,6 @@ dialog.sets .alert, #set-note { overflow-wrap: anywhere }
   .app { grid-template: "top" "main" "items" "setup" / minmax(0, 1fr) }
   .panel:is(.setup, .items) { border-inline: none; border-top: 1px solid var(--border) }
   .toolbar { flex: 1 0 100%; justify-content: space-between; gap: 0 }
-  .toolbar .ghost:not(.icon) { padding-inline: 0.4rem }
+  .toolbar .ghost:not(.icon) { padding-inline: 0.3rem }
   main { padding-inline: 0.5rem }
 }

@@ -1,5 +1,6 @@
 .set-picker { display: flex; flex-wrap: wrap; align-items: start; justify-content: end; gap: 0.25rem 0.5rem }
 .choices { display: flex; flex: 1 1 18rem; flex-wrap: wrap; gap: 0.3rem; min-width: 0; max-height: 5.2rem; padding: 2px; overflow-y: auto }
+button { border: 1px solid var(--input); background: var(--background) }
 
 label {
   position: relative;

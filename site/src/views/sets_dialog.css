@@ -3,4 +3,4 @@
 .table-field:focus-within { outline: 2px solid var(--primary) }
 pre, textarea { margin: 0; padding: 0.4rem 0.5rem 1.2rem; border: none; border-radius: 0; font: 0.9rem / 1.5rem ui-monospace, monospace }
 pre { overflow: visible; background: var(--desk); color: var(--muted-foreground); text-align: right; user-select: none }
-textarea { field-sizing: fixed; width: 100%; height: auto; max-height: none; overflow-y: hidden; outline: none; box-shadow: none; resize: none; tab-size: 12 }
+textarea { field-sizing: fixed; width: 100%; height: auto; max-height: none; overflow-y: hidden; outline: none; box-shadow: none; resize: none; tab-size: 12; text-overflow: clip }

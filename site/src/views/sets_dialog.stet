@@ -75,8 +75,10 @@ pub view SetsDialog(on.close) {
         if editor.design.sets is not none {
           <button class="ghost danger" on.click={remove()}>"Remove sets"</button>
         }
-        <button class="end" on.click={on.close()}>"Cancel"</button>
-        <button class="primary" on.click={load()}>"Load table"</button>
+        <div class="row end">
+          <button on.click={on.close()}>"Cancel"</button>
+          <button class="primary" on.click={load()}>"Load table"</button>
+        </div>
       </div>
     </div>
   </dialog.AlertDialog>

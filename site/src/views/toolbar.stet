@@ -57,7 +57,10 @@ pub view Toolbar() {
     <button class="ghost" data-tip="Save this layout as a file" on.click={save_file()}>
       "Save"
     </button>
-    <button class="ghost" on.click={@is_editing_sets = true}>"Stimulus sets"</button>
+    <button class="ghost" aria-label="Stimulus sets" on.click={@is_editing_sets = true}>
+      <span class="wide-only">"Stimulus sets"</span>
+      <span class="narrow-only">"Sets"</span>
+    </button>
     <button class="primary" disabled={editor.layouts.is_empty()} on.click={@is_exporting = true}>
       "Export"
     </button>
