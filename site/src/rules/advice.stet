@@ -16,15 +16,26 @@ pub fn tolerated_error(design: Design) -> TrackerError? {
   // This goes around the sets until all have passed in a row. Only one that fails needs a search.
   count = design.variant_count()
   var error: TrackerError = 10, index: Size = 0, passed = 0
+  spec var tightest = 0
   while passed < count {
+    invariant index < count and 0 <= passed <= count
+    invariant 0 <= tightest < count
+    invariant error == 10 or not stay_apart(design.variant(tightest), error + 0.01)
+    invariant every done in 0..count {
+      if index - passed <= done < index or index - passed + count <= done {
+        stay_apart(design.variant(done), error)
+      }
+    }
+
     variant = design.variant(index)
     if not tolerates(copy variant, error) {
       error = try tolerated_below(variant, error)
       passed = 0
+      spec tightest = index
     }
 
     passed += 1
-    index = (index + 1) % count
+    index = if index + 1 < count { index + 1 } else { 0 }
   }
 
   error
@@ -62,12 +73,15 @@ fn tolerated_below(design: Design, limit: TrackerError) -> TrackerError? {
 }
 
 spec fn stay_apart(design: Design, error: TrackerError) -> Bool {
+  opaque
   var tried = design
   tried.setup.error_degrees = error
   every items in rotation.rotations(tried) { layout.lay_out(tried, items).overlaps.is_empty() }
 }
 
 fn tolerates(take design: Design, error: TrackerError) -> Bool {
+  claim result == stay_apart(old design, error)
+
   design.setup.error_degrees = error
   rotation.rotations(design).all(items => layout.lay_out(design, items).overlaps.is_empty())
 }
@@ -77,17 +91,19 @@ fn tolerates(take design: Design, error: TrackerError) -> Bool {
 pub fn repaired(design: Design) -> Design? {
   // A design that's said to fit really does, and on the same equipment.
   claim if result is some(mended) {
-    mended.setup == design.setup and every index in 0..mended.variant_count() {
-      every items in rotation.rotations(mended.variant(index)) {
-        layout.lay_out(mended.variant(index), items).is_clear(design.setup)
-      }
-    }
+    mended.setup == design.setup
+      and every index in 0..mended.variant_count() { fits(mended.variant(index)) }
   }
 
   // It doesn't get there by dropping or shrinking an item, or by dropping a set.
   claim if result is some(mended) { is_rearranged(mended, design) }
 
   resized(design) else resized(evenly_spaced(design))
+}
+
+spec fn fits(design: Design) -> Bool {
+  opaque
+  every items in rotation.rotations(design) { layout.lay_out(design, items).is_clear(design.setup) }
 }
 
 // Only the rings' radii and the items' places differ.
@@ -100,6 +116,14 @@ spec fn is_rearranged(after: Design, before: Design) -> Bool {
 }
 
 fn resized(design: Design) -> Design? {
+  claim if result is some(mended) {
+    every index in 0..mended.variant_count() { fits(mended.variant(index)) }
+  }
+
+  claim if result is some(mended) {
+    mended.setup == design.setup and is_rearranged(mended, design)
+  }
+
   // Each step moves the widest ring by a tenth of a degree, and the others in proportion.
   widest = F64(design.rings.max() else panic("a design has a ring"))
   var suspect: Size = 0
@@ -116,8 +140,7 @@ fn resized(design: Design) -> Design? {
 
 // A set that spoiled one size will probably spoil the next, so the search starts at `suspect`.
 fn faulty_variant(design: Design, suspect: Size) -> Size? {
-  claim (result is none)
-    == every index in 0..design.variant_count() { is_clear(design.variant(index)) }
+  claim (result is none) == every index in 0..design.variant_count() { fits(design.variant(index)) }
 
   for index in suspect..design.variant_count() {
     if not is_clear(design.variant(index)) { return index }
@@ -131,6 +154,8 @@ fn faulty_variant(design: Design, suspect: Size) -> Size? {
 }
 
 fn is_clear(design: Design) -> Bool {
+  claim result == fits(design)
+
   rotation.rotations(design).all(items => layout.lay_out(design, items).is_clear(design.setup))
 }
 

@@ -121,6 +121,8 @@ fn middle_of_widest_gap(clockwise: [Item]) -> Direction {
 // Replaces the item that has the same id. Nothing happens if that item or its new ring has gone, or
 // if a box would be left with a column of words' widths.
 pub fn Design.update(edit self, changed: Item) {
+  claim @sets == old @sets
+
   index = @items.find_where(item => item.id == changed.id) else return
   if @sets?.column_of(changed.id) is some(column) and not column.suits(changed) { return }
   if changed.place.ring < @rings.size { @items[index] = changed }
@@ -133,6 +135,11 @@ pub fn Design.move(edit self, id: Int, place: Place) {
 
 // The item's column goes too, or the next item to get this id would take it over.
 pub fn Design.remove(edit self, id: Int) {
+  claim @sets?.names == (old @sets)?.names
+  claim if @sets is some(sets) and old @sets is some(before) {
+    every column in before.columns { sets.columns.has(column) == (column.item_id != id) }
+  }
+
   _ = @items.remove(@items.find_where(item => item.id == id) else return)
   if edit @sets is some(sets) { sets.remove_column(id) }
 }
@@ -185,6 +192,8 @@ pub fn Design.variant_count(self) -> Size { @sets?.names.size else 1 }
 
 pub fn Design.variant(self, index: Size) -> Design {
   require index < @variant_count()
+  claim never panics
+  claim terminates
   claim if @sets is none { result == self }
   claim result.setup == @setup and result.start == @start and result.rings == @rings
   claim result.sets is none and result.items.size == @items.size
@@ -205,10 +214,13 @@ pub fn Design.variant(self, index: Size) -> Design {
 spec fn is_in_set(shown: Item, item: Item, design: Design, set: Int) -> Bool {
   sets = design.sets else return shown == item
   if sets.columns.all(column => column.item_id != item.id) { return shown == item }
-  shown.id == item.id and shown.shape == item.shape and shown.place == item.place
+  shown.id == item.id
+    and shown.shape == item.shape
+    and shown.place == item.place
     and every column in sets.columns {
       if column.item_id == item.id {
-        shown.name == column.cells[set].name and shown.width_at_100 == column.cells[set].width_at_100
+        shown.name == column.cells[set].name
+          and shown.width_at_100 == column.cells[set].width_at_100
       }
     }
 }

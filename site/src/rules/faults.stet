@@ -1,6 +1,6 @@
 // What's wrong with a rotation or a set, in brief, for the verdict and the warnings.
 import ./design { Design }
-import ./layout { Layout }
+import ./layout { Layout, Target }
 import ./setup { Setup }
 
 pub data Faults { overlaps: Int, is_cut_off: Bool }
@@ -23,13 +23,21 @@ pub fn faults_by_set(design: Design) -> List<Faults> {
     faults == faults_in(layout.layouts(design.variant(set)), design.setup)
   }
 
-  design.variants().map(variant => faults_in(layout.layouts(variant), design.setup))
+  // The harm to rule out is a set that passes, though one gaze sample could count for two targets.
+  claim every set, faults in result {
+    every shown in layout.layouts(design.variant(set)) {
+      faults.overlaps > 0 or are_apart(shown.targets)
+    }
+  }
+
+  List.filled_by(
+    design.variant_count(),
+    set => faults_in(layout.layouts(design.variant(set)), design.setup),
+  )
 }
 
-// The harm to rule out is a set that passes, though one gaze sample could count for two targets.
-pub proof fn no_set_hides_an_overlap(design: Design, set: Size, shown: Layout, a: Size, b: Size, x: Int, y: Int) {
-  require set < design.variant_count(), layout.layouts(design.variant(set)).has(shown)
-  require a < b < shown.targets.size
-  require shown.targets[a].region.has(x, y), shown.targets[b].region.has(x, y)
-  claim faults_by_set(design)[set].overlaps > 0
+spec fn are_apart(targets: [Target]) -> Bool {
+  every b in 0..targets.size {
+    every a in 0..b { not targets[a].region.overlaps(targets[b].region) }
+  }
 }

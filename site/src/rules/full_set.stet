@@ -60,7 +60,7 @@ pub fn rows_by_rotation(design: Design) -> List<List<Measurement>> {
 }
 
 // This depends on no rotation, so an item has the same label in all of them.
-spec fn label_in(design: Design, item: Item) -> [u8] {
+pub spec fn label_in(design: Design, item: Item) -> [u8] {
   opaque
   item_label(item, design.items.any(other => other.name == item.name and other.id != item.id))
 }

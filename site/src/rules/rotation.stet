@@ -1,7 +1,7 @@
 // Rotating the items through the positions, to balance trials. The positions are the places where
 // the items were put, in order of ring and then clockwise from the top.
 import ./design { Design }
-import ./item { Item }
+import ./item { Item, Place }
 
 // Returns the full set of rotations. Each lists its items by position, and the first is the design
 // as it was drawn. From one to the next, every item moves on by a position, from ring to ring too.
@@ -88,7 +88,42 @@ fn by_position(design: Design) -> List<Item> {
     every a in 0..b { result[a].id != result[b].id }
   }
 
-  design.items.sorted_by(item => (item.place.ring, item.place.direction))
+  order = in_order(places_in(design))
+  sorted = order.map(index => design.items[index])
+  spec indexes = range_list(0, design.items.size)
+  proof permutation_map(order, indexes, index => design.items[index])
+  prove identical(indexes.map(index => design.items[index]), design.items)
+  sorted
+}
+
+fn places_in(design: Design) -> List<Place> { design.items.map(item => item.place) }
+
+// Returns the indexes of the places, by position. This sees nothing else of the items, so every
+// stimulus set has the same order.
+fn in_order(places: [Place]) -> List<Int> {
+  claim is_permutation(result, range_list(0, places.size))
+  claim result.size == places.size and every index in result { 0 <= index < places.size }
+  claim every b in 0..result.size {
+    every a in 0..b { result[a] != result[b] }
+  }
+
+  indexes = List.filled_by(places.size, index => Int(index))
+  indexes.sorted_by(index => (places[index].ring, places[index].direction))
+}
+
+// Names and widths make no difference to which item is in a position.
+pub proof fn sets_rotate_alike(design: Design, set: Size, steps: Size, at: Size) {
+  require set < design.variant_count(), steps < design.items.size, at < design.items.size
+  claim rotations(design.variant(set))[steps][at].id == rotations(design)[steps][at].id
+
+  variant = design.variant(set)
+  prove identical(places_in(variant), places_in(design))
+  home = steps_back(at, steps, design.items.size)
+  came = in_order(places_in(design))[home]
+  prove by_position(design)[home].id == design.items[came].id
+  prove by_position(variant)[home].id == variant.items[came].id
+  prove rotations(design)[steps][at].id == by_position(design)[home].id
+  prove rotations(variant)[steps][at].id == by_position(variant)[home].id
 }
 
 fn moved_on(first: [Item], steps: Int) -> List<Item> {
