@@ -88,12 +88,33 @@ fn by_position(design: Design) -> List<Item> {
     every a in 0..b { result[a].id != result[b].id }
   }
 
-  order = in_order(places_in(design))
-  sorted = order.map(index => design.items[index])
-  spec indexes = range_list(0, design.items.size)
-  proof permutation_map(order, indexes, index => design.items[index])
-  prove identical(indexes.map(index => design.items[index]), design.items)
-  sorted
+  reordered(design.items, in_order(places_in(design)))
+}
+
+fn reordered(items: [Item], order: [Int]) -> List<Item> {
+  proved require is_permutation(order, range_list(0, items.size))
+  proved require every index in order { 0 <= index < items.size }
+  claim result.size == order.size
+  claim every at, index in order { identical(result[at], items[index]) }
+  claim is_permutation(result, items)
+
+  picked = List.filled_by(order.size, at => items[order[at]])
+  proof keeps_items(items, order, picked)
+  picked
+}
+
+proof fn keeps_items<T: Exact>(items: [T], order: [Int], picked: [T]) {
+  require is_permutation(order, range_list(0, items.size)), picked.size == order.size
+  require every at, index in order {
+    0 <= index < items.size and identical(picked[at], items[index])
+  }
+
+  claim is_permutation(picked, items)
+
+  indexes = range_list(0, items.size)
+  permutation_map(order, indexes, index => items[index])
+  prove identical(indexes.map(index => items[index]), items)
+  prove identical(order.map(index => items[index]), picked)
 }
 
 fn places_in(design: Design) -> List<Place> { design.items.map(item => item.place) }
@@ -108,6 +129,7 @@ fn in_order(places: [Place]) -> List<Int> {
   }
 
   indexes = List.filled_by(places.size, index => Int(index))
+  prove identical(indexes, range_list(0, places.size))
   indexes.sorted_by(index => (places[index].ring, places[index].direction))
 }
 
