@@ -56,6 +56,25 @@ pub fn rows_by_rotation(design: Design) -> List<List<Measurement>> {
     counts_agree(all, label_in(design, item), rotations, item.id, position)
   }
 
+  // These are the two halves of the claim about widths, which is slow to prove in one step.
+  prove every item in design.items {
+    every index in 0..count {
+      every at in 0..=count {
+        if all[index][at].label == label_in(design, item) {
+          layouts[index].targets[at].item is some(shown) and is_moved(shown, item)
+        }
+      }
+    }
+  }
+
+  prove every index in 0..count {
+    every at, row in all[index] {
+      if layouts[index].targets[at].item?.width_at_100 is some(entry) {
+        row.font_px is some(size) and 100 * row.stimulus.width() >= entry * size
+      }
+    }
+  }
+
   all
 }
 

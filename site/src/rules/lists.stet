@@ -65,10 +65,6 @@ proof fn shown_once(lists: [List<Int>], set: Int, rotation: Int) {
 
   offset = set % lists.size
   only = if rotation >= offset { rotation - offset } else { rotation - offset + lists.size }
-  prove every first in 0..lists.size {
-    (first + set) % lists.size
-      == if first + offset < lists.size { first + offset } else { first + offset - lists.size }
-  }
 
   count_differs_at(lists, only, list => list.get(set) == rotation, _ => false)
 }

@@ -27,7 +27,6 @@ pub fn roles_by_rotation(design: Design) -> List<List<Text>> {
 
   rotations = rotation.rotations(design)
   all = rotations.map(items => roles_of(design, items))
-  prove every item in design.items { rotations[0].has(item) and design.role_of(item) returns _ }
   prove every item in design.items {
     every index in 0..count {
       every at in 0..count {
@@ -135,7 +134,6 @@ proof fn counts_one_rotation(
 
   if rotations.find_where(items => items.get(position - 1)?.id == id) is some(only) {
     prove every index in 0..all.size { is_at(all, role, index, position) == (index == only) }
-    count_same(list, index => is_at(all, role, index, position), it => it == only)
   }
 }
 

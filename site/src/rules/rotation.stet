@@ -111,6 +111,7 @@ proof fn keeps_items<T: Exact>(items: [T], order: [Int], picked: [T]) {
 
   claim is_permutation(picked, items)
 
+  // Both lists look up the same indexes, in different orders.
   indexes = range_list(0, items.size)
   permutation_map(order, indexes, index => items[index])
   prove identical(indexes.map(index => items[index]), items)
@@ -129,7 +130,6 @@ fn in_order(places: [Place]) -> List<Int> {
   }
 
   indexes = List.filled_by(places.size, index => Int(index))
-  prove identical(indexes, range_list(0, places.size))
   indexes.sorted_by(index => (places[index].ring, places[index].direction))
 }
 
