@@ -14,8 +14,9 @@ pub fn tolerated_error(design: Design) -> TrackerError? {
   }
 
   // This goes around the sets until all have passed in a row. Only one that fails needs a search.
+  // A sorted table has its tightest set at one end, so the last and the first are tried first.
   count = design.variant_count()
-  var error: TrackerError = 10, index: Size = 0, passed = 0
+  var error: TrackerError = 10, index: Size = count - 1, passed = 0
   spec var tightest = 0
   while passed < count {
     invariant index < count and 0 <= passed <= count
