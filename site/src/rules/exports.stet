@@ -7,7 +7,6 @@ import ./layout { Layout }
 import ./measurement { Measurement }
 import ./pixels { Rect }
 import ./set_exports
-import ./sets { Sets }
 import ./setup { Setup }
 
 pub table Export | label: Str   | file_name: Str {
@@ -24,33 +23,32 @@ pub fn offered(design: Design) -> List<Export> {
 pub fn Export.contents(self, design: Design) -> Text {
   require self != :lists or design.sets is not none
 
-  if design.sets is some(sets) { @by_set(design, sets) } else { @without_sets(design) }
-}
-
-fn Export.by_set(self, design: Design, sets: Sets) -> Text {
-  proved require design.sets == sets
-  claim match self {
-    :regions => reads_as(result, set_exports.region_table(design, sets))
-    :trials => reads_as(result, set_exports.trial_table(design, sets))
-    :lists => reads_as(result, set_exports.list_table(design, sets))
-    :everything => json.means(result, set_exports.study_report(design, sets))
-  }
-
-  match self {
-    :regions => csv_text(set_exports.region_table(design, sets))
-    :trials => csv_text(set_exports.trial_table(design, sets))
-    :lists => csv_text(set_exports.list_table(design, sets))
-    :everything => json.pretty(json.encode(set_exports.study_report(design, sets)))
-  }
-}
-
-fn Export.without_sets(self, design: Design) -> Text {
   // Each file reads back as the whole of its table or its report.
-  claim match self {
-    :regions => reads_as(result, region_table(rows_by_rotation(design)))
-    :trials => reads_as(result, trial_table(layout.layouts(design)))
-    :lists => false
-    :everything => json.means(result, report(design.setup, rows_by_rotation(design)))
+  claim if design.sets is none {
+    match self {
+      :regions => reads_as(result, region_table(rows_by_rotation(design)))
+      :trials => reads_as(result, trial_table(layout.layouts(design)))
+      :lists => false
+      :everything => json.means(result, report(design.setup, rows_by_rotation(design)))
+    }
+  }
+
+  claim if design.sets is some(sets) {
+    match self {
+      :regions => reads_as(result, set_exports.region_table(design, sets))
+      :trials => reads_as(result, set_exports.trial_table(design, sets))
+      :lists => reads_as(result, set_exports.list_table(design, sets))
+      :everything => json.means(result, set_exports.study_report(design, sets))
+    }
+  }
+
+  if design.sets is some(sets) {
+    return match self {
+      :regions => csv_text(set_exports.region_table(design, sets))
+      :trials => csv_text(set_exports.trial_table(design, sets))
+      :lists => csv_text(set_exports.list_table(design, sets))
+      :everything => json.pretty(json.encode(set_exports.study_report(design, sets)))
+    }
   }
 
   match self {
