@@ -37,7 +37,8 @@ pub view SetsDialog(on.close) {
     restart if running
 
     if await read_text(file) is some(contents) {
-      @text = contents
+      // The field would do this to the line ends too, and its numbers have to agree with it.
+      @text = contents.replace("\r\n", "\n").replace("\r", "\n")
       load()
     } else {
       @refusal =

@@ -66,8 +66,9 @@ test "a table with a mistake is kept for mending, and the sets stay as they were
 }
 
 test "a file with a mistake is shown for mending, and one that isn't UTF-8 is refused" {
+  set_time_limit(2m)
   tab = open_study()
-  choose_file(tab, "set,cohort\na,".bytes)
+  choose_file(tab, "set,cohort{each("\n", "\r")}a,".bytes)
   expect tab.is_visible("Line 2: The cell for “cohort” is empty. Nothing was changed.")
   expect tab.value("Table of sets") == "set,cohort\na,"
   tab.click("Cancel")
