@@ -32,6 +32,8 @@ test "a layout that's clear by itself overlaps in two sets, until it has rings t
   expect verdict(tab)
     == ["Every item can be told apart, in every set and rotation", stay_apart("0.54")]
   expect tab.is_disabled("Next set with a problem")
+  tab.press_in("s3", "ctrl+z")
+  expect marked(tab) == ["s3", "s4"]
 }
 
 test "the tabs show the chosen set, with its own labels" {
