@@ -15,9 +15,10 @@ It's written in Stet, whose pages are experimental. It has been tried only in Ch
 1. Enter the screen, the viewing distance, the tracker's error and how far the head may shift.
 2. Add words, and boxes that stand for pictures. Size them in degrees or pixels. Drag items, rings
    and the starting cross, or type where they go.
-3. Look for red, in every rotation. A long word may be clear in one position and not in the next.
+3. To check a whole study, load its table of **Stimulus sets** (see below).
+4. Look for red, in every rotation. A long word may be clear in one position and not in the next.
    **Find rings that fit** scales the rings, and spaces the items evenly if it has to.
-4. **Export** the rectangles as CSV or JSON, and the rotations as a trial list. **Save** and **Open**
+5. **Export** the rectangles as CSV or JSON, and the rotations as a trial list. **Save** and **Open**
    move the layout itself between computers.
 
 The browser keeps one layout for all its tabs, so **New** and **Open** ask before they replace your
@@ -53,18 +54,26 @@ decimals, the entry has a comma and the browser's language writes a point, it sa
     s4,HAMMER,hammock,clamor,telescope,445
 
 - Cells are separated by tabs if the heading line has one, and otherwise by commas. Both have CSV's
-  quoting. A byte order mark, empty rows and white space at a cell's ends are ignored.
+  quoting, but between tabs a cell may also have a quote inside it, as in `5" nail`. A byte order
+  mark, empty rows, empty cells at a row's end and white space at a cell's ends are ignored.
 - The first column names the sets, which have to differ. Each other heading is an item's label in
   the layout, which is its *role*, and a cell is that item's name in that set. An item with no
   column is the same in every set.
 - A word that has a column may have another for its width at font size 100, such as `target width`.
   With no width there, the cell's word is counted in Courier, whatever width the layout has for it.
-- A table with a mistake is refused whole, and the dialog says what's wrong and on which line.
+  If another item is labeled `target width`, that heading is its own, and the word's widths go by
+  its number, as in `target #1 width`.
+- A table with a mistake is refused whole, and the dialog gives the first mistake and its line.
+- A table may have only the sets' names. A notice then warns that no item has a column.
+- The dialog shows the sets with commas, `set` as the first heading, and any widths last.
 
 Each set is checked and exported as the layout would be with those names and widths. The layout's
 own names aren't a set. The verdict counts sets, and the tolerated error, **Find rings that fit**
 and the count of words in Courier cover them all. The side panel edits the layout's items, for all
 sets. A column follows its item through renaming and moving, and goes when the item is removed.
+
+The sets are listed under the drawing, with those that have a problem in red. Choose one to show it.
+During a drag the verdict is only for that set, and says so. All are checked when you let go.
 
 While there are sets, the exports go by set. regions.csv has `set` first and `role` last, and
 trials.csv has `set` first and `role_1` to `role_n` last. regions.json has `sets`, each with its
@@ -100,6 +109,9 @@ sets**, is one step for Undo. A file with invalid sets isn't opened.
 - Labels with look-alike letters from two alphabets, such as a Latin and a Cyrillic A, may read the
   same.
 - A layout has up to 24 items and 6 rings.
+- With 200 sets of four words, an edit took about 0.3 s to check. With 200 sets of 24, the page
+  stands still for about 4 s after each edit, and about 16 s while it writes regions.json.
+- A version of the page from before stimulus sets drops them when it saves.
 
 ## The rules, and how they're checked
 
@@ -139,11 +151,29 @@ is the rest of the way to the files:
   and rectangles of what's there. An item's label is in each position exactly once.
 - trials.csv has a line for each rotation, with the name and label of the item in each position.
 
-**The page's advice holds.** It's proved that no regions overlap at the error that a layout is said
-to tolerate, and that some do at 0.01° more, unless it's the limit of 10°. That a smaller error is
-safe too is only tested. It's proved that a layout from **Find rings that fit** is clear in every
-rotation, and differs from yours only in the rings' radii and the items' places. That the search
-finds one is only tested.
+**An overlap in any rotation of any set is always reported.** It's proved that:
+
+- A set is the layout with its cells' names and widths, and is otherwise the same. So all that's
+  proved above holds for each set.
+- A set counts as clear exactly when all its rotations do, and as confusable if any has an overlap.
+- regions.csv, regions.json and trials.csv have all of each set's rows, and no others.
+- In every set, a position has an item's role just when that item is there.
+- Every column belongs to an item. Renaming or moving an item changes no set, and removing one
+  removes just its column.
+
+Reading the table is only tested, and so is writing it back for the dialog. Sets from a file or the
+browser's storage are checked at run time.
+
+**The lists are balanced.** It's proved that across the lists each set has each rotation exactly
+once, and that within a list the numbers of times that a role takes any two positions differ by at
+most one. It's proved that lists.csv has, for each list and set, that rotation's line of trials.csv,
+and no other. The order of the lines in the CSV files, while there are sets, is only tested.
+
+**The page's advice holds.** It's proved that no regions overlap, in any set, at the error that a
+layout is said to tolerate, and that some do at 0.01° more, unless it's the limit of 10°. That a
+smaller error is safe too is only tested. It's proved that a layout from **Find rings that fit** is
+clear in every rotation of every set, and differs from yours only in the rings' radii and the items'
+places. That the search finds one is only tested.
 
 **A layout has up to 24 items and 6 rings.** It's proved that no edit breaks this. A layout that's
 opened, or read from the browser's storage, is checked at run time, and so is each entry's range.
@@ -158,15 +188,20 @@ the page shows and does is only tested, including its downloads and notices.
 
 ## The code
 
-- `site/src/rules/` has the geometry, rotations and exports, with their claims and no page in them.
+- `site/src/rules/` has the geometry, rotations, sets and exports, with their claims and no page in
+  them.
 - `site/src/editor.stet` has the open layout, its saving and Undo. `pointer.stet` and `keys.stet`
   turn drags and keys into changes to it.
 - `site/src/views/` draws it.
 
 The page uses Stet's look, data_table, code_view, undo, uploads, icons, dialog, menus, tabs, toasts,
-tooltips and shortcuts. It leaves out three parts that might have fitted:
+tooltips and shortcuts. It leaves out these parts that might have fitted:
 
 - zoomable, since a drag on the drawing moves an item, and the whole screen should stay in sight.
 - sortable, since the items' order comes from their directions on the rings.
 - panes, since the side panels are short forms that gain nothing from being wider, and have to stack
   on a phone.
+- code_view's CodeField for the table of sets, since it keeps the Tab key until Escape is pressed,
+  and in a dialog that closes it and loses the text.
+- data_table's grid for that table, since a refused table has to be mended as the text that it was.
+- combobox for choosing a set, since the sets with a problem should show without opening a list.
