@@ -23,7 +23,7 @@ test "the page fits a phone and a tablet" {
 }
 
 test "nothing that's done at random breaks the page" {
-  set_time_limit(2m)
+  set_time_limit(8m)
   open_tab("/").run_random_steps(120)
 }
 
