@@ -80,8 +80,9 @@ trials.csv has `set` first and `role_1` to `role_n` last. regions.json has `sets
 `set` and its `rotations`, and each target has a `role`. The cross's role is `start cross`.
 
 With n items, lists.csv has n lists, one for each group of participants. Each has every set once, in
-the table's order, so shuffle its trials. List 1 gives the sets rotations 1, 2, 3 and so on, starting
-over after n, and list 2 starts at rotation 2. Its columns are `list` and then those of trials.csv.
+the table's order, so shuffle its trials. List 1 gives the sets rotations 1, 2, 3 and so on,
+starting over after n, and list 2 starts at rotation 2. Its columns are `list` and then those of
+trials.csv.
 
 Sets are stored and saved with the layout, and count as your own work. Loading a table, or **Remove
 sets**, is one step for Undo. A file with invalid sets isn't opened.
