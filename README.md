@@ -45,6 +45,24 @@ A name in a saved or stored layout stays as it is until you edit it.
 An entry that's refused changes nothing, and a notice says what the field takes. If the field takes
 decimals, the entry has a comma and the browser's language writes a point, it says to write one.
 
+## Equal regions
+
+A larger region catches more stray looks. With **Equal regions** on, in the Export dialog, every
+item's region is as wide as the widest item's region in that rotation, and as tall as the tallest.
+Each rotation of each set has its own size.
+
+- A region grows by the same amount on opposite sides, and an odd pixel goes to the right, or below.
+- The cross's region stays as it is, and doesn't count toward the size. The rectangles for drawing,
+  the font sizes, the degrees, `off_screen` and the files' columns stay as they are too.
+- Regions that have grown may overlap where their margins don't, and an overlap is always reported.
+  So the overlaps in every file, trials.csv and lists.csv included, are those of the grown regions.
+  So are the warnings, the verdict, the tolerated error and **Find rings that fit**.
+- The drawing outlines each grown region around its margin, and **Measurements** gives its size. An
+  overlap that the margins alone wouldn't have is marked "Only with equal regions".
+
+The switch is stored and saved with the layout, counts as your own work, and is one step for Undo.
+It's off in the examples, and in a layout from before there was one.
+
 ## Stimulus sets
 
 **Stimulus sets** takes a table of 1 to 200 sets, pasted or from a UTF-8 file:
