@@ -1,5 +1,5 @@
-// Everything that the experimenter chooses: the setup, the rings, the items on them and the
-// stimulus sets.
+// Everything that the experimenter chooses: the setup, the rings, the items on them, the
+// stimulus sets and whether the items' regions are made equal.
 import json { Json }
 import ./item { Direction, Item, ItemId, Name, Place, Shape, direction_near, max_items }
 import ./label { item_label }
@@ -25,6 +25,7 @@ pub type Design {
   pub readonly rings: List<Radius>,
   pub readonly items: List<Item>,
   pub readonly sets: Sets? = none,
+  pub equal_regions: Bool = false,
 }
   claim 1 <= @rings.size <= max_rings
   claim every item in @items { item.place.ring < @rings.size }
@@ -34,7 +35,8 @@ pub type Design {
   }
   claim if @sets is some(sets) { sets.suit(@items) }
 
-pub Design is Json
+// With equal regions off, a design is saved just as it was before they could be turned on.
+pub Design is Json { omits_defaults = true }
 
 pub proof fn items_are_limited(design: Design) {
   claim design.items.size <= max_items
@@ -196,6 +198,7 @@ pub fn Design.variant(self, index: Size) -> Design {
   claim terminates
   claim if @sets is none { result == self }
   claim result.setup == @setup and result.start == @start and result.rings == @rings
+  claim result.equal_regions == @equal_regions
   claim result.sets is none and result.items.size == @items.size
 
   // An item has its cell's name and width, and is otherwise as it is in the layout.
@@ -208,6 +211,7 @@ pub fn Design.variant(self, index: Size) -> Design {
     rings: @rings,
     items: @items.map(item => sets.item_in(index, item)),
     sets: none,
+    equal_regions: @equal_regions,
   }
 }
 

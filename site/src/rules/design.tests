@@ -1,4 +1,4 @@
-import ./helpers { Sketch, bench, sketched, with_width, woman_and_hammer }
+import ./helpers { Sketch, bench, sketched, with_equal_regions, with_width, woman_and_hammer }
 import ./item { WordWidth, usual_box }
 
 fn with_boxes(count: Int) -> Design {
@@ -87,4 +87,12 @@ test "a saved design isn't read if a box has a word's width" {
   as_boxes = saved.replace(`"word":{"pixels":60}`, `"box":[{"pixels":60},{"pixels":60}]`)
   expect Design.read(as_boxes) is none
   expect Design.read(as_boxes.replace(`,"width_at_100":395`, "")) is not none
+}
+
+test "equal regions read back as they were saved, and aren't mentioned while they're off" {
+  design = with_equal_regions(woman_and_hammer())
+  saved = json.encode(design)
+  expect Design.read(saved) == design
+  expect saved.replace(`,"equal_regions":true`, "") == json.encode(woman_and_hammer())
+  expect Design.read(saved.replace("true", each("1", `"on"`))) is none
 }

@@ -26,7 +26,8 @@ fn share_a_pixel(a: Row, b: Row) -> Bool {
 }
 
 test "the file itself keeps the rules" (setup: Setup, sketches: [Sketch; 5]) {
-  design = sketched(setup, sketches)
+  var design = sketched(setup, sketches)
+  design.equal_regions = each(false, true)
   rows = exported(design)
   for row in rows {
     others = rows.filter(it => it.rotation == row.rotation and it.position != row.position)
@@ -141,7 +142,8 @@ test "a word that covers the cross and a box is reported with both" {
 }
 
 test "the trial list has every overlap of every rotation" (setup: Setup, sketches: [Sketch; 5]) {
-  design = sketched(setup, sketches)
+  var design = sketched(setup, sketches)
+  design.equal_regions = each(false, true)
   trials = table_in(:trials, design)
   expect trials.size == 6
   for rotation in 1..=5 {
@@ -192,7 +194,8 @@ fn cells_from_json(rotation: Int, target: json.Node) -> List<Text> {
 }
 
 test "the JSON has the setup and every row of the CSV" (setup: Setup, sketches: [Sketch; 5]) {
-  design = sketched(setup, sketches)
+  var design = sketched(setup, sketches)
+  design.equal_regions = each(false, true)
   file = json.parse(Export.everything.contents(design))
   expect file.root().decode<WithSetup>().setup == setup
 

@@ -1,4 +1,4 @@
-import ./design { Design }
+import ./design { Design, Radius }
 import ./item { Direction, Item, Place, Name, WordWidth, usual_box, usual_word }
 import ./set_table
 import ./setup { Point, Setup }
@@ -61,10 +61,21 @@ pub fn with_width(take design: Design, id: Int, width: WordWidth?) -> Design {
   design
 }
 
+pub fn with_equal_regions(take design: Design) -> Design {
+  design.equal_regions = true
+  design
+}
+
 // The ticket's layout for stimulus sets, which by itself is clear.
-pub fn four_words() -> Design {
-  names: List<Name> = ["target", "cohort", "rhyme", "unrelated"]
-  var design = Design(Setup {}, 6)
+pub fn four_words() -> Design { on_diagonals(["target", "cohort", "rhyme", "unrelated"], 6) }
+
+// At 9° these are clear, whether their regions are equal or not.
+pub fn beaker_to_ox(radius: Radius) -> Design {
+  on_diagonals(["beaker", "beetle", "speaker", "ox"], radius)
+}
+
+pub fn on_diagonals(names: [Name], radius: Radius) -> Design {
+  var design = Design(Setup {}, radius)
   for index, name in names {
     _ = design.add(name, :word(:pixels(60)), 0)
     design.move(index + 1, Place { ring: 0, direction: Direction.units(450 + 900 * index) })

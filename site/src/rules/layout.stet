@@ -10,14 +10,16 @@ import ./setup { Setup }
 const cross = Shape.box(:degrees(0.5), :degrees(0.5))
 
 // Something to look at. It's the cross at the starting point if it has no `item`. `still` has the
-// margin for a head that doesn't move, and `region` the margin for one that does.
+// margin for a head that doesn't move, and `shifted` the margin for one that does. `region` is what's
+// exported and checked for overlaps, which is `shifted` unless it has grown to equal the others.
 pub type Target {
   pub readonly item: Item?,
   pub readonly body: Rect,
   pub readonly still: Rect,
+  pub readonly shifted: Rect,
   pub readonly region: Rect,
 }
-  claim @region.covers(@body) and @region.covers(@still)
+  claim @region.covers(@body) and @region.covers(@still) and @region.covers(@shifted)
   claim is_wide_enough(@body, @item)
 
 // A word isn't narrower than the width that was entered, at the font size that it has here.
@@ -87,7 +89,7 @@ pub spec fn is_in_place(target: Target, design: Design) -> Bool {
     none => cross.body_at(design.setup, design.start_point(), "")
   }
 
-  target.body == body and target.region == margin.region_around(design.setup, body)
+  target.body == body and target.shifted == margin.region_around(design.setup, body)
 }
 
 pub fn lay_out(design: Design, items: [Item]) -> Layout {
@@ -111,14 +113,31 @@ pub fn lay_out(design: Design, items: [Item]) -> Layout {
     targets.push(with_margins(setup, item, body))
   }
 
-  Layout(targets)
+  Layout(if design.equal_regions { equalized(targets) } else { targets })
+}
+
+// Gives every item's region the width of the widest, and the height of the tallest.
+fn equalized(take targets: List<Target>) -> List<Target> {
+  var width = 0, height = 0
+  for target in targets {
+    if target.item is none { continue }
+    width = max(width, target.region.width())
+    height = max(height, target.region.height())
+  }
+
+  for edit target in targets {
+    if target.item is not none { target.region = target.region.grown_to(width, height) }
+  }
+
+  targets
 }
 
 fn with_margins(setup: Setup, take item: Item?, body: Rect) -> Target {
   proved require is_wide_enough(body, item)
 
   still = margin.reported_from(setup, body, Head {})
-  Target { item, body, still, region: margin.region_around(setup, body) }
+  shifted = margin.region_around(setup, body)
+  Target { item, body, still, shifted, region: shifted }
 }
 
 pub fn Layout.position_of(self, item: Item) -> Int? {

@@ -45,6 +45,14 @@ pub fn Rect.joined(self, other: Rect) -> Rect {
   }
 }
 
+// Grows by the same amount on opposite sides. An odd pixel goes to the right, or below.
+pub fn Rect.grown_to(self, width: Int, height: Int) -> Rect {
+  require width >= @width(), height >= @height()
+
+  (left, top) = (@left - (width - @width()) / 2, @top - (height - @height()) / 2)
+  Rect { left, top, right: left + width, bottom: top + height }
+}
+
 // Returns the pixels that are in both.
 pub fn Rect.shared_with(self, other: Rect) -> Rect? {
   if not @overlaps(other) { return none }
