@@ -1,10 +1,14 @@
 // Searches that say how much room a design has to spare, and how to mend one that has none.
 import ./design { Design, radius_near }
-import ./layout
+import ./layout { Layout }
+import ./pixels
 import ./rotation
 import ./setup { TrackerError }
 
-// Returns the largest tracker error at which no regions overlap, in any rotation of any set.
+// How far rounding can move an equal region outward when the tracker's error is made smaller.
+const wobble_px = 2
+
+// Returns the largest tracker error up to which no regions overlap, in any rotation of any set.
 // Returns none if some overlap even with a perfect tracker.
 pub fn tolerated_error(design: Design) -> TrackerError? {
   claim match result {
@@ -29,8 +33,8 @@ pub fn tolerated_error(design: Design) -> TrackerError? {
     }
 
     variant = design.variant(index)
-    if not tolerates(copy variant, error) {
-      error = try tolerated_below(variant, error)
+    if error_with_overlap(variant, 0, error) is some(limit) {
+      error = try tolerated_below(variant, limit)
       passed = 0
       spec tightest = index
     }
@@ -54,19 +58,18 @@ fn tolerated_below(design: Design, limit: TrackerError) -> TrackerError? {
     none => not stay_apart(design, 0)
   }
 
-  if not tolerates(design, 0) { return none }
+  if spacing_at(design, 0) == :overlapping { return none }
 
-  // Regions only grow with the error, so the answer can be found by halves, in hundredths.
+  // Margins only grow with the error, so the answer can be found by halves, in hundredths.
   var safe = 0, too_much = Int(limit.units)
   while too_much - safe > 1 {
     invariant 0 <= safe < too_much <= limit.units and stay_apart(design, TrackerError.units(safe))
     invariant not stay_apart(design, TrackerError.units(too_much))
 
     middle = (safe + too_much) / 2
-    if tolerates(copy design, TrackerError.units(middle)) {
-      safe = middle
-    } else {
-      too_much = middle
+    match error_with_overlap(design, TrackerError.units(safe + 1), TrackerError.units(middle)) {
+      some(error) => too_much = Int(error.units)
+      none => safe = middle
     }
   }
 
@@ -80,11 +83,49 @@ spec fn stay_apart(design: Design, error: TrackerError) -> Bool {
   every items in rotation.rotations(tried) { layout.lay_out(tried, items).overlaps.is_empty() }
 }
 
-fn tolerates(take design: Design, error: TrackerError) -> Bool {
-  claim result == stay_apart(old design, error)
+// Looks from `high` down to `low`. An equal region is centered on a margin of whole pixels, so two
+// that only just miss each other may overlap at a smaller error. Otherwise `high` settles it.
+fn error_with_overlap(design: Design, low: TrackerError, high: TrackerError) -> TrackerError? {
+  proved require low <= high
+  claim match result {
+    some(error) => low <= error <= high and not stay_apart(design, error)
+    none => stay_apart(design, high)
+  }
+
+  for units in reverse Int(low.units)..=Int(high.units) {
+    match spacing_at(copy design, TrackerError.units(units)) {
+      :overlapping => return TrackerError.units(units)
+      :within_wobble => continue
+      :apart => break
+    }
+  }
+
+  none
+}
+
+type Spacing = overlapping | within_wobble | apart
+
+fn spacing_at(take design: Design, error: TrackerError) -> Spacing {
+  claim (result != :overlapping) == stay_apart(old design, error)
 
   design.setup.error_degrees = error
-  rotation.rotations(design).all(items => layout.lay_out(design, items).overlaps.is_empty())
+  var spacing = Spacing.apart
+  for items in rotation.rotations(design) {
+    shown = layout.lay_out(design, items)
+    if not shown.overlaps.is_empty() { return :overlapping }
+    if design.equal_regions and could_wobble_together(shown) { spacing = :within_wobble }
+  }
+
+  spacing
+}
+
+fn could_wobble_together(shown: Layout) -> Bool {
+  reaches = shown.targets.map(target => {
+    region = target.region
+    region.grown_to(region.width() + 2 * wobble_px, region.height() + 2 * wobble_px)
+  })
+
+  not pixels.overlapping_pairs(reaches).is_empty()
 }
 
 // Looks for the smallest resizing of all the rings that clears every rotation of every set. If
@@ -111,6 +152,7 @@ spec fn fits(design: Design) -> Bool {
 spec fn is_rearranged(after: Design, before: Design) -> Bool {
   after.start == before.start
     and after.sets == before.sets
+    and after.equal_regions == before.equal_regions
     and after.rings.size == before.rings.size
     and after.items.size == before.items.size
     and every index, item in before.items { rotation.is_moved(after.items[index], item) }

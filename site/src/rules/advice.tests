@@ -1,5 +1,7 @@
-import ./design { Radius }
-import ./helpers { Sketch, bench, five_sets, four_words, sketched, with_table }
+import ./design { Radius, Start }
+import ./helpers {
+  Sketch, beaker_to_ox, bench, five_sets, four_words, sketched, with_equal_regions, with_table,
+}
 import ./item { Place, usual_box }
 import ./setup { Setup }
 
@@ -97,4 +99,61 @@ test "a study needs the rings that its widest word does" (widths: [Width; 4]) {
   mended = try repaired(with_widths(widths))
   expect mended.rings == (try repaired(widest)).rings
   expect mended.variants().flat_map(layout.layouts).all(it => it.is_clear(Setup {}))
+}
+
+test "the advice is about the equal regions, while they're on" {
+  (off, on) = (beaker_to_ox(5.5), with_equal_regions(beaker_to_ox(5.5)))
+  expect tolerated_error(off) == 0.52 and tolerated_error(on) == 0.4
+  expect repaired(off) == off and repaired(on) == with_equal_regions(beaker_to_ox(5.7))
+  expect overlaps_at(with_equal_regions(beaker_to_ox(5.6)), 50)
+
+  study = with_table(with_equal_regions(four_words()), five_sets)
+  mended = try repaired(study)
+  expect mended.equal_regions and mended.rings[0] > 6.7
+  expect mended.variants().flat_map(layout.layouts).all(it => it.is_clear(Setup {}))
+}
+
+fn overlaps_at(take design: Design, hundredths: Int) -> Bool {
+  design.setup.error_degrees = TrackerError.units(hundredths)
+  design.variants().flat_map(layout.layouts).any(it => not it.overlaps.is_empty())
+}
+
+// Tries every error in turn.
+fn last_before_an_overlap(design: Design) -> TrackerError? {
+  var last: TrackerError? = none
+  for hundredths in 0..=1000 {
+    if overlaps_at(copy design, hundredths) { break }
+    last = TrackerError.units(hundredths)
+  }
+
+  last
+}
+
+test "equal regions that overlap at one error aren't said to tolerate the next" {
+  (radius, first): (Radius, Int) = each((8.4, 151), (9.5, 189))
+  design = with_equal_regions(beaker_to_ox(radius))
+  expect overlaps_at(copy design, first) and not overlaps_at(copy design, first + 1)
+  expect tolerated_error(design) == TrackerError.units(first - 1)
+}
+
+test "a set whose regions overlap below another set's limit lowers the study's" {
+  // The narrower word tolerates 0.32°. The wider overlaps at 0.31°, and is clear again at 0.32°.
+  design = with_equal_regions(beaker_to_ox(6.1))
+  study = with_table(design, "set,speaker,speaker width\na,wider,504\nb,narrower,502")
+  expect tolerated_error(study.variant(1)) == 0.32 and not overlaps_at(copy study, 32)
+  expect tolerated_error(study) == 0.3
+}
+
+test "every error up to the tolerated one is safe" (
+  setup: Setup,
+  start: Start,
+  outer: Radius,
+  sketches: [Sketch; 3],
+) {
+  set_time_limit(2m)
+  var design = sketched(each(setup, Setup {}), sketches)
+  design.start = start
+  design.set_radius(1, outer)
+  design.equal_regions = each(false, true)
+  expect tolerated_error(design) == last_before_an_overlap(design)
 }
