@@ -10,8 +10,9 @@ import ./setup { Setup }
 const cross = Shape.box(:degrees(0.5), :degrees(0.5))
 
 // Something to look at. It's the cross at the starting point if it has no `item`. `still` has the
-// margin for a head that doesn't move, and `shifted` the margin for one that does. `region` is what's
-// exported and checked for overlaps, which is `shifted` unless it has grown to equal the others.
+// margin for a head that doesn't move, and `shifted` the margin for one that does. `region` is
+// what's exported and checked for overlaps, which is `shifted` unless it has grown to equal the
+// others.
 pub type Target {
   pub readonly item: Item?,
   pub readonly body: Rect,
@@ -187,12 +188,14 @@ pub table Cause | label: Str {
   collision     | "They cover each other"
   tracker_error | "Even with the head still"
   head_shift    | "When the head shifts"
+  equal_regions | "Only with equal regions"
 }
 
 // Says why two targets' regions overlap.
 pub fn cause(first: Target, second: Target) -> Cause {
   if first.body.overlaps(second.body) { return :collision }
-  if first.still.overlaps(second.still) { :tracker_error } else { :head_shift }
+  if first.still.overlaps(second.still) { return :tracker_error }
+  if first.shifted.overlaps(second.shifted) { :head_shift } else { :equal_regions }
 }
 
 pub fn Layout.label(self, position: Int) -> Text {

@@ -1,4 +1,4 @@
-import ./helpers { Sketch, bench, sketched }
+import ./helpers { Sketch, beaker_to_ox, bench, sketched, with_equal_regions }
 import ./design { Radius, Start }
 import ./item { usual_box }
 
@@ -18,6 +18,16 @@ test "a gap has to hold the margins on both sides of it" {
   expect causes(box_above_cross(Setup { ..bench, error_degrees: 0.55 })) == [:tracker_error]
   shifting = Setup { ..bench, error_degrees: 0.45, sideways_cm: 0.1 }
   expect causes(box_above_cross(shifting)) == [:head_shift]
+}
+
+test "equal regions are blamed only for an overlap that the margins don't have" {
+  expect causes(layouts(with_equal_regions(beaker_to_ox(5.5)))[0])
+    == [:equal_regions, :equal_regions]
+
+  // The two longest words' margins now meet, and each word's meets that of the cross.
+  tight = layouts(with_equal_regions(beaker_to_ox(5)))[0]
+  expect tight.overlaps[3..] == [(2, 3), (0, 4), (1, 4)]
+  expect causes(tight)[3..] == [:head_shift, :head_shift, :equal_regions]
 }
 
 test "a long word is clear above the cross, but covers it from the side" {

@@ -37,13 +37,14 @@ pub view Details() {
 }
 
 view Sizes() {
+  live region_heading = if editor.design.equal_regions { "Exported region" } else { "With margin" }
   live columns = [
     column("position", "Position"),
     column("label", "Item"),
     column("eccentricity_deg", "From start"),
     column("width_deg", "Degrees"),
     column("pixels", "Pixels", numeric: true, has_data: false),
-    column("with_margin", "With margin", numeric: true, has_data: false),
+    column("with_margin", @region_heading, numeric: true, has_data: false),
   ]
   live rows = measurements(editor.design, editor.shown)
   live table = data_table.table(@rows, row => "{row.position}", @columns)

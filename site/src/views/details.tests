@@ -1,7 +1,7 @@
 import test_tabs { css, open_tab }
 import ../page_helpers { enter, open_design, open_two_boxes }
 import ../rules/design { Design }
-import ../rules/helpers { bench }
+import ../rules/helpers { beaker_to_ox, bench, with_equal_regions }
 import ../rules/item { max_items, usual_word }
 
 with test_tabs
@@ -65,4 +65,13 @@ test "distances are measured from the cross, wherever that is" {
   expect tab.texts(css("tbody tr"))[2].starts_with("2 small 6.99° ")
   tab.point_at(css("#stage"), 1000.0, 600.0)
   expect tab.has_text(css(".readout"), "10.0° from the cross")
+}
+
+test "the measurements give the size that's exported" {
+  is_on = each(false, true)
+  tab = open_design(if is_on { with_equal_regions(beaker_to_ox(9)) } else { beaker_to_ox(9) })
+  tab.click("Measurements")
+  (heading, size) = if is_on { ("Exported region", "342") } else { ("With margin", "191") }
+  expect tab.texts(css("thead tr"))[0].ends_with(heading)
+  expect tab.texts(css("tbody tr"))[4] == "4 ox 9.00° 1.44° × 1.44° 60 × 60 {size} × 191"
 }

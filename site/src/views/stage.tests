@@ -1,5 +1,6 @@
 import test_tabs { css }
-import ../page_helpers { enter, open_two_boxes, rect_of }
+import ../page_helpers { enter, open_design, open_two_boxes, rect_of }
+import ../rules/helpers { beaker_to_ox, with_equal_regions }
 
 with test_tabs
 
@@ -33,4 +34,15 @@ test "each thumbnail shows its own overlaps" {
   enter(tab, "Side, up or down cm", "1.2")
   expect tab.count(css("[aria-label='Rotation 1'] .overlap")) == 0
   expect rect_of(tab, "[aria-label='Rotation 2'] .overlap") == "1047 544 10 113"
+}
+
+test "an equal region is outlined around its margin, and only while they're on" {
+  is_on = each(false, true)
+  tab = open_design(if is_on { with_equal_regions(beaker_to_ox(9)) } else { beaker_to_ox(9) })
+  expect rect_of(tab, "#stage .region[x='599']") == "599 179 191 191"
+  expect tab.is_visible("Equal region") == is_on
+  expect tab.count(css("#stage .equal")) == if is_on { 4 } else { 0 }
+  if is_on {
+    expect rect_of(tab, "#stage .equal[x='524']") == "524 179 342 191"
+  }
 }

@@ -1,5 +1,6 @@
 import test_tabs { css, open_tab }
-import ../page_helpers { enter, open_two_boxes, rect_of }
+import ../page_helpers { enter, open_design, open_two_boxes, rect_of }
+import ../rules/helpers { beaker_to_ox, with_equal_regions }
 
 with test_tabs
 
@@ -97,4 +98,19 @@ test "each label in the problems has a button, which selects the item in that po
     position = tab.texts(css(".inspector h2"))[0].split(' ').list()[3]
     expect tab.has_text(css(".problems"), "{label} in position {position}")
   }
+}
+
+test "an overlap of equal regions is shown with its cause, and can be mended" {
+  tab = open_design(with_equal_regions(beaker_to_ox(5.5)))
+  expect tab.texts(css(".verdict strong")) == ["Looks could be confused in 4 of 4 rotations"]
+  expect tab.texts(css(".verdict small"))
+    == ["The regions stay apart for a tracker error of up to 0.40°."]
+  expect tab.texts(css(".problems li"))[0]
+    == "beetle in position 2 could be confused with speaker in position 3 "
+      + "Their regions share 6 × 185 px. Only with equal regions"
+  expect tab.count(css("#stage .overlap")) == 2
+
+  tab.click("Find rings that fit")
+  expect tab.is_visible("It fits at 5.7°.") and tab.is_visible("Equal region")
+  expect tab.count(css(".faulty")) == 0
 }
