@@ -108,6 +108,7 @@ main {
 dialog:is(.export, .sets) { width: min(60rem, 100vw - 2rem); max-width: none; --code-max-height: 36dvh }
 dialog:is(.export, .sets) .stack > * { min-width: 0; margin-block: 0 }
 dialog.by-set.export { --code-max-height: 22dvh }
+.equal-regions { gap: 0.25rem 1rem }
 dialog.sets .alert, #set-note { overflow-wrap: anywhere }
 
 /* This keeps notices off the inspector. */

@@ -53,6 +53,11 @@ test "a layout that an earlier version stored or saved opens, and exports the sa
   expect tab.value("Name") == "candy "
   expect rect_of(tab, ".selected .body") == "1025 242 180 60"
   expect exports_of(tab) == [old_regions, old_trials, old_report]
+
+  tab.click("Save")
+  expect (try tab.downloads().last()).text() == old_layout
+  tab.click("Export")
+  expect not tab.is_checked("Equal regions")
 }
 
 test "no name makes a part of the page scroll sideways, or is cut off on its button" {

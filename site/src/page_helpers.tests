@@ -1,5 +1,5 @@
 import json
-import test_tabs { BrowserTab, css, open_blank_tab }
+import test_tabs { BrowserTab, css, open_blank_tab, wait }
 import ./rules/design { Design }
 import ./rules/helpers { bench, five_sets, four_words, with_table }
 import ./rules/examples { Example }
@@ -53,13 +53,17 @@ pub fn drawn_names(tab: BrowserTab) -> Text { tab.texts(css(".stimulus > text"))
 
 // Downloads the exports that are offered, and returns their text.
 pub fn exports_of(tab: BrowserTab) -> List<Text> {
+  // Chromium drops any download after the tenth in a second.
+  wait(1s)
   var files = List<Text>()
   tab.click("Export")
   for kind in Export.all {
     if kind == :lists and not tab.is_visible(kind.label) { continue }
     tab.click(kind.label)
     tab.click("Download {kind.file_name}")
-    files.push((tab.downloads().last() else panic("nothing was downloaded")).text())
+    file = tab.downloads().last() else panic("nothing was downloaded")
+    expect file.name == kind.file_name
+    files.push(file.text())
   }
 
   tab.click("Close")

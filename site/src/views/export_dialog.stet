@@ -34,6 +34,7 @@ pub view ExportDialog(on.close) {
         if editor.design.sets is some(sets) { "{sets.names.size.with_noun("set", "sets")} of " }
         {editor.layouts.size.with_noun("rotation", "rotations")}
       </h2>
+      <EqualRegionsSwitch/>
       <Warnings/>
       <CourierNote/>
       <ListNotes/>
@@ -67,6 +68,24 @@ pub view ExportDialog(on.close) {
       </div>
     </div>
   </dialog.Dialog>
+}
+
+view EqualRegionsSwitch() {
+  <div class="row equal-regions">
+    <label>
+      <input
+        type="checkbox"
+        role="switch"
+        aria-describedby="equal-regions-hint"
+        checked={editor.design.equal_regions}
+        on.change={editor.change(it => it.equal_regions = checked)}
+      />
+      "Equal regions"
+    </label>
+    <small id="equal-regions-hint" class="muted">
+      "Makes every item's region as wide as the widest in its rotation, and as tall as the tallest."
+    </small>
+  </div>
 }
 
 view Warnings() {

@@ -1,7 +1,11 @@
 import json
 import test_tabs { BrowserTab, css, open_tab }
-import ../page_helpers { enter, load_table, open_design, open_study, open_two_boxes }
-import ../rules/helpers { five_sets, four_words, with_table, woman_and_hammer }
+import ../page_helpers {
+  enter, exports_of, load_table, open_design, open_file, open_study, open_two_boxes,
+}
+import ../rules/design { Design }
+import ../rules/examples { Example }
+import ../rules/helpers { beaker_to_ox, five_sets, four_words, with_table, woman_and_hammer }
 
 with test_tabs
 
@@ -125,4 +129,117 @@ test "there's a list for each item, and none without sets" {
   other.click("Remove sets")
   expect tab.texts(css("dialog [role=tab]")) == ["Regions", "Trial list", "JSON"]
   expect tab.is_visible("Download regions.csv") and not tab.has_text(css("dialog"), "shuffle")
+}
+
+fn flip_switch(tab: BrowserTab) {
+  tab.click("Export")
+  tab.click("Equal regions")
+  tab.click("Close")
+}
+
+fn is_switched_on(tab: BrowserTab) -> Bool {
+  tab.click("Export")
+  is_on = tab.is_checked("Equal regions")
+  tab.click("Close")
+  is_on
+}
+
+test "the switch changes the previews and the downloads at once" {
+  set_time_limit(2m)
+  tab = open_design(beaker_to_ox(9))
+  tab.click("Export")
+  expect tab.has_text(css("dialog"), "as wide as the widest in its rotation")
+  expect tab.has_text(css("dialog"), "1,4,ox,ox,word,667,247,727,307,599,179,790,370,50,")
+
+  tab.click("Equal regions")
+  row = "1,4,ox,ox,word,667,247,727,307,524,179,866,370,50,9.00,1.44,1.44,false,"
+  expect tab.has_text(css("dialog"), row)
+  expect download(tab, "Regions", "regions.csv").lines()[5] == row
+
+  report = json.parse(download(tab, "JSON", "regions.json"))
+  expect report.at("rotations").item(0).at("targets").item(4).at("region").at("left").int() == 524
+
+  // A long preview draws only the lines that are in sight.
+  tab.scroll_by(css("dialog [role=tabpanel] [tabindex='0']"), 0, 900)
+  expect tab.has_text(css("dialog"), `"left": 1057`)
+}
+
+test "the switch outlasts a reload, and Save and Open" {
+  set_time_limit(2m)
+  tab = open_design(beaker_to_ox(9))
+  flip_switch(tab)
+  files = exports_of(tab)
+  tab.reload()
+  expect is_switched_on(tab) and exports_of(tab) == files
+
+  tab.click("Save")
+  other = open_tab("/", browser: "lab")
+  expect not is_switched_on(other)
+  open_file(other, "layout.json", (try tab.downloads().last()).text())
+  expect is_switched_on(other) and exports_of(other) == files
+}
+
+test "turning the switch off brings back the files, and each flip is one step for Undo" {
+  set_time_limit(2m)
+  tab = open_design(beaker_to_ox(9))
+  before = exports_of(tab)
+  flip_switch(tab)
+  equal = exports_of(tab)
+  expect equal[0] != before[0] and equal[1] == before[1] and equal[2] != before[2]
+
+  flip_switch(tab)
+  expect exports_of(tab) == before
+  tab.click("Undo")
+  expect is_switched_on(tab) and exports_of(tab) == equal
+  tab.click("Undo")
+  expect not is_switched_on(tab) and tab.is_disabled("Undo")
+}
+
+test "the switch counts as work, and is off in every example" {
+  set_time_limit(2m)
+  tab = open_tab("/")
+  flip_switch(tab)
+  tab.click("New")
+  tab.click(Example.all[each(0..Example.all.size)].label)
+  tab.click("Replace")
+  expect Design.read(try tab.stored(:local, "design"))?.equal_regions == false
+}
+
+test "the switch brings a warning at once if the grown regions overlap, in any set" {
+  set_time_limit(2m)
+  tab = open_design(with_table(beaker_to_ox(5.5), "set,speaker\na,cat\nb,speaker\nc,cat\nd,cat"))
+  tab.click("Export")
+  expect tab.count(css("dialog .alert")) == 0
+  tab.click("Equal regions")
+  expect tab.texts(css("dialog .alert"))
+    == ["The regions have 8 overlaps. Every file says which items are involved."]
+  expect tab.texts(css(".verdict strong")) == ["Looks could be confused in 1 of 4 sets"]
+}
+
+test "the switch follows another tab, and keeps what that tab changes" {
+  set_time_limit(2m)
+  first = open_design(beaker_to_ox(9))
+  second = open_tab("/")
+  first.click("Export")
+  second.type("Radius °", "9.5")
+  first.click("Equal regions")
+  second.press("tab")
+  expect first.value("Radius °") == "9.5" and is_switched_on(second)
+  flip_switch(second)
+  expect not first.is_checked("Equal regions")
+}
+
+test "the switch and its line fit a phone" {
+  set_time_limit(2m)
+  tab = open_design(beaker_to_ox(9))
+  tab.resize(390, 800)
+  tab.click("Export")
+  for part in [".equal-regions", "dialog", "html"] {
+    expect not tab.overflows_horizontally(css(part))
+  }
+
+  for part in [".equal-regions label", ".equal-regions small"] {
+    box = tab.bounding_box(css(part))
+    expect box.x >= 0.0 and box.x + box.width <= 390.0
+  }
 }
