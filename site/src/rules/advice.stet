@@ -5,9 +5,6 @@ import ./pixels
 import ./rotation
 import ./setup { TrackerError }
 
-// How far rounding can move an equal region outward when the tracker's error is made smaller.
-const wobble_px = 2
-
 // Returns the largest tracker error up to which no regions overlap, in any rotation of any set.
 // Returns none if some overlap even with a perfect tracker.
 pub fn tolerated_error(design: Design) -> TrackerError? {
@@ -119,10 +116,13 @@ fn spacing_at(take design: Design, error: TrackerError) -> Spacing {
   spacing
 }
 
+// At a smaller error, rounding may move an item's equal region by a pixel. The cross's only
+// shrinks.
 fn could_wobble_together(shown: Layout) -> Bool {
   reaches = shown.targets.map(target => {
     region = target.region
-    region.grown_to(region.width() + 2 * wobble_px, region.height() + 2 * wobble_px)
+    if target.item is none { return region }
+    region.grown_to(region.width() + 2, region.height() + 2)
   })
 
   not pixels.overlapping_pairs(reaches).is_empty()
