@@ -3,7 +3,7 @@ import ./design { Design }
 import ./item { Item, Shape }
 import ./label { cross_label, item_label }
 import ./margin { Head }
-import ./pixels { Rect }
+import ./pixels { Rect, is_padded }
 import ./rotation
 import ./setup { Setup }
 
@@ -20,7 +20,8 @@ pub type Target {
   pub readonly shifted: Rect,
   pub readonly region: Rect,
 }
-  claim @region.covers(@body) and @region.covers(@still) and @region.covers(@shifted)
+  claim @shifted.covers(@body) and @shifted.covers(@still) and @region.covers(@shifted)
+  claim @region.covers(@body) and @region.covers(@still)
   claim is_wide_enough(@body, @item)
 
 // A word isn't narrower than the width that was entered, at the font size that it has here.
@@ -73,6 +74,8 @@ pub fn layouts(design: Design) -> List<Layout> {
     every target in layout.targets { is_in_place(target, design) }
   }
 
+  claim every layout in result { has_regions(layout.targets, design) }
+
   rotation.rotations(design).map(items => lay_out(design, items))
 }
 
@@ -93,6 +96,27 @@ pub spec fn is_in_place(target: Target, design: Design) -> Bool {
   target.body == body and target.shifted == margin.region_around(design.setup, body)
 }
 
+// A region is just its target's margin, unless the design asks for equal ones.
+pub spec fn has_regions(targets: [Target], design: Design) -> Bool {
+  if design.equal_regions { return are_equalized(targets) }
+  every target in targets { target.region == target.shifted }
+}
+
+// The items' regions have one size, which is as wide as some item's margin and as tall as some
+// item's. Each is padded evenly around its own margin, and the cross's isn't padded at all.
+spec fn are_equalized(targets: [Target]) -> Bool {
+  (every target in targets { is_padded(target.region, target.shifted) })
+    and targets[0].region == targets[0].shifted
+    and every at in 1..targets.size {
+      size = size_of(targets[at].region)
+      (every other in 1..targets.size { size_of(targets[other].region) == size })
+        and (any widest in 1..targets.size { size_of(targets[widest].shifted).0 == size.0 })
+        and any tallest in 1..targets.size { size_of(targets[tallest].shifted).1 == size.1 }
+    }
+}
+
+pub spec fn size_of(rect: Rect) -> (Int, Int) { (rect.right - rect.left, rect.bottom - rect.top) }
+
 pub fn lay_out(design: Design, items: [Item]) -> Layout {
   proved require every b in 0..items.size {
     every a in 0..b { items[a].id != items[b].id }
@@ -100,6 +124,7 @@ pub fn lay_out(design: Design, items: [Item]) -> Layout {
 
   claim shows(result, items)
   claim every target in result.targets { is_in_place(target, design) }
+  claim has_regions(result.targets, design)
 
   setup = design.setup
   var targets: List<Target> = [
@@ -109,6 +134,7 @@ pub fn lay_out(design: Design, items: [Item]) -> Layout {
     invariant targets.size == done + 1 and targets[0].item is none
     invariant every at in 1..targets.size { targets[at].item == items[at - 1] }
     invariant every target in targets { is_in_place(target, design) }
+    invariant every target in targets { target.region == target.shifted }
 
     body = item.body_at(setup, design.point_of(item.place))
     targets.push(with_margins(setup, item, body))
@@ -119,15 +145,17 @@ pub fn lay_out(design: Design, items: [Item]) -> Layout {
 
 // Gives every item's region the width of the widest, and the height of the tallest.
 fn equalized(take targets: List<Target>) -> List<Target> {
-  var width = 0, height = 0
-  for target in targets {
-    if target.item is none { continue }
-    width = max(width, target.region.width())
-    height = max(height, target.region.height())
+  proved require starts_with_cross(targets) and targets[0].region == targets[0].shifted
+  claim are_equalized(result) and result.size == old targets.size
+  claim every at, target in result {
+    before = (old targets)[at]
+    target.item == before.item and target.body == before.body and target.shifted == before.shifted
   }
 
-  for edit target in targets {
-    if target.item is not none { target.region = target.region.grown_to(width, height) }
+  width = targets[1..].map(target => target.shifted.width()).max() else return targets
+  height = targets[1..].map(target => target.shifted.height()).max() else return targets
+  for at in 1..targets.size {
+    targets[at].region = targets[at].shifted.grown_to(width, height)
   }
 
   targets

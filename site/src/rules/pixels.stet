@@ -48,9 +48,17 @@ pub fn Rect.joined(self, other: Rect) -> Rect {
 // Grows by the same amount on opposite sides. An odd pixel goes to the right, or below.
 pub fn Rect.grown_to(self, width: Int, height: Int) -> Rect {
   require width >= @width(), height >= @height()
+  claim result.right - result.left == width and result.bottom - result.top == height
+  claim is_padded(result, self)
 
   (left, top) = (@left - (width - @width()) / 2, @top - (height - @height()) / 2)
   Rect { left, top, right: left + width, bottom: top + height }
+}
+
+pub spec fn is_padded(outer: Rect, inner: Rect) -> Bool {
+  (left, top) = (inner.left - outer.left, inner.top - outer.top)
+  0 <= left <= outer.right - inner.right <= left + 1
+    and 0 <= top <= outer.bottom - inner.bottom <= top + 1
 }
 
 // Returns the pixels that are in both.

@@ -148,6 +148,15 @@ pub proof fn sets_rotate_alike(design: Design, set: Size, steps: Size, at: Size)
   prove rotations(variant)[steps][at].id == by_position(variant)[home].id
 }
 
+// The rest of a design makes no difference to its rotations.
+pub proof fn only_items_matter(a: Design, b: Design, steps: Size, at: Size) {
+  require identical(a.items, b.items), steps < a.items.size, at < a.items.size
+  claim rotations(a)[steps][at] == rotations(b)[steps][at]
+
+  prove identical(places_in(a), places_in(b))
+  prove identical(by_position(a), by_position(b))
+}
+
 fn moved_on(first: [Item], steps: Int) -> List<Item> {
   require 0 <= steps < first.size
   claim result.size == first.size
