@@ -152,9 +152,6 @@ pub proof fn sets_rotate_alike(design: Design, set: Size, steps: Size, at: Size)
 pub proof fn only_items_matter(a: Design, b: Design, steps: Size, at: Size) {
   require identical(a.items, b.items), steps < a.items.size, at < a.items.size
   claim rotations(a)[steps][at] == rotations(b)[steps][at]
-
-  prove identical(places_in(a), places_in(b))
-  prove identical(by_position(a), by_position(b))
 }
 
 fn moved_on(first: [Item], steps: Int) -> List<Item> {
