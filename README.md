@@ -18,8 +18,8 @@ It's written in Stet, whose pages are experimental. It has been tried only in Ch
 3. To check a whole study, load its table of **Stimulus sets** (see below).
 4. Look for red, in every rotation. A long word may be clear in one position and not in the next.
    **Find rings that fit** scales the rings, and spaces the items evenly if it has to.
-5. **Export** the rectangles as CSV or JSON, and the rotations as a trial list. **Save** and **Open**
-   move the layout itself between computers.
+5. **Export** the rectangles as CSV or JSON, with **Equal regions** if you like (see below), and the
+   rotations as a trial list. **Save** and **Open** move the layout itself between computers.
 
 The browser keeps one layout for all its tabs, so **New** and **Open** ask before they replace your
 own work. A file that lacks a setting, or has a value out of range, isn't opened.
@@ -130,7 +130,10 @@ sets**, is one step for Undo. A file with invalid sets isn't opened.
 - A layout has up to 24 items and 6 rings.
 - With 200 sets of four words, an edit took about 0.3 s to check. With 200 sets of 24, the page
   stands still for about 4 s after each edit, and about 16 s while it writes regions.json.
-- A version of the page from before stimulus sets drops them when it saves.
+- With **Equal regions** on, an edit to 200 sets of 24 took about 7 s, since finding the tolerated
+  error takes more tries.
+- A version of the page from before stimulus sets drops them when it saves. One from before equal
+  regions ignores that switch, and turns it off when it saves.
 
 ## The rules, and how they're checked
 
@@ -147,12 +150,21 @@ region on any generated equipment. On one screen, some also have to come near ea
 
 **A word is at least as wide as the width that you entered.** It's proved that in every rotation its
 rectangle is that width, scaled to its font size there and rounded up, and that its row in
-regions.csv and regions.json has room for it at the row's `font_px`. Its region and overlaps are
-those of that rectangle. It's proved that renaming keeps the width just when the name is the same,
-and that **Find rings that fit** keeps it. That other edits and saving keep it is only tested, and
-so is the width in Courier.
+regions.csv and regions.json has room for it at the row's `font_px`. Its margin is that rectangle's.
+It's proved that renaming keeps the width just when the name is the same, and that **Find rings that
+fit** keeps it. That other edits and saving keep it is only tested, and so is the width in Courier.
 
-**Overlapping regions are always reported.** It's proved that:
+**Equal regions have one size, and lose no pixel.** It's proved that in regions.csv and regions.json,
+for every rotation of every set:
+
+- With the switch on, the items' regions all have the width of the widest and the height of the
+  tallest. Each is padded evenly, with an odd pixel to the right or below.
+- Each contains the region that it has with the switch off, which is just its margin.
+- The switch doesn't change the cross's region, a rectangle for drawing or a font size.
+
+That it leaves the degrees and the columns alone is only tested, and so are its saving and its Undo.
+
+**Overlapping regions are always reported.** With **Equal regions** on or off, it's proved that:
 
 - A rotation lists two regions as overlapping exactly when they share a pixel.
 - In regions.csv and regions.json, a row names every target that it overlaps, and no other.
@@ -190,9 +202,11 @@ and no other. The order of the lines in the CSV files, while there are sets, is 
 
 **The page's advice holds.** It's proved that no regions overlap, in any set, at the error that a
 layout is said to tolerate, and that some do at 0.01° more, unless it's the limit of 10°. That a
-smaller error is safe too is only tested. It's proved that a layout from **Find rings that fit** is
-clear in every rotation of every set, and differs from yours only in the rings' radii and the items'
-places. That the search finds one is only tested.
+smaller error is safe too is only tested. Rounding can move an equal region by a pixel, so two may
+overlap at one error and not at the next, and the page then gives the error before the first overlap.
+It's proved that a layout from **Find rings that fit** is clear in every rotation of every set, and
+differs from yours only in the rings' radii and the items' places. That the search finds one is only
+tested.
 
 **A layout has up to 24 items and 6 rings.** It's proved that no edit breaks this. A layout that's
 opened, or read from the browser's storage, is checked at run time, and so is each entry's range.
