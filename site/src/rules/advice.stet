@@ -80,8 +80,9 @@ spec fn stay_apart(design: Design, error: TrackerError) -> Bool {
   every items in rotation.rotations(tried) { layout.lay_out(tried, items).overlaps.is_empty() }
 }
 
-// Looks from `high` down to `low`. An equal region is centered on a margin of whole pixels, so two
-// that only just miss each other may overlap at a smaller error. Otherwise `high` settles it.
+// Returns an error from `low` to `high` at which some regions overlap. It's usually enough to try
+// `high`. But an equal region is centered on a margin of whole pixels, so two that only just miss
+// each other may overlap at a smaller error.
 fn error_with_overlap(design: Design, low: TrackerError, high: TrackerError) -> TrackerError? {
   proved require low <= high
   claim match result {
