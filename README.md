@@ -137,6 +137,16 @@ sets**, is one step for Undo. A file with invalid sets isn't opened.
 
 ## The rules, and how they're checked
 
+The proofs cover the calculations and the text of each file, and don't rule out a crash. These are
+only tested, for all the rules below:
+
+- All that the page shows and does, including the verdict, the notices and the downloads.
+- That no set is left out of the verdict or the page's advice. That none is left out of the files
+  is proved.
+- Where the screen's edges are, which decides what runs off it.
+- The CSV files' headings and the order of their lines, the degrees in a row, and the cells for
+  `kind` and `off_screen` in regions.csv.
+
 **Visual angles account for how far an object is from the screen's center.** This is only tested,
 against the law of cosines and answers worked out by hand. The tests follow words and boxes from the
 degrees that are entered to their rows, on generated screens whose pixels needn't be square. It's
@@ -148,11 +158,15 @@ reads back as the integer that was worked out, and that a region contains its it
 is only tested: a separate model traces single lines of sight, none of which may land outside the
 region on any generated equipment. On one screen, some also have to come near each edge.
 
-**A word is at least as wide as the width that you entered.** It's proved that in every rotation its
-rectangle is that width, scaled to its font size there and rounded up, and that its row in
-regions.csv and regions.json has room for it at the row's `font_px`. Its margin is that rectangle's.
-It's proved that renaming keeps the width just when the name is the same, and that **Find rings that
-fit** keeps it. That other edits and saving keep it is only tested, and so is the width in Courier.
+**A word is at least as wide as the width that you entered.** If the word has a column in the table
+of sets, only the table's widths count, and not the one in the side panel. It's proved that:
+
+- In every rotation, the word's rectangle has that width, scaled to its `font_px` and rounded up.
+  regions.csv and regions.json give that rectangle, and the margin is grown around it.
+- A new name empties the width, and entering the same name keeps it. **Find rings that fit** keeps
+  it too.
+
+That other edits and saving keep it is only tested, and so is the width in Courier.
 
 **Equal regions have one size, and lose no pixel.** It's proved that in regions.csv and regions.json,
 for every rotation of every set:
@@ -167,20 +181,24 @@ That it leaves the degrees and the columns alone is only tested, and so are its 
 **Overlapping regions are always reported.** With **Equal regions** on or off, it's proved that:
 
 - A rotation lists two regions as overlapping exactly when they share a pixel.
-- In regions.csv and regions.json, a row names every target that it overlaps, and no other.
+- In regions.csv and regions.json, a row names every region that overlaps its own, the cross's
+  included, and no other.
 - trials.csv lists every overlap of every rotation, and no other.
-- No two targets in a rotation have the same label, and no label has a `;` or an `&`. That they
+- No two regions in a rotation have the same label, and no label has a `;` or an `&`. That labels
   differ in more than spacing or invisible characters is only tested.
-- A rotation counts as clear exactly when nothing overlaps and everything is on the screen.
+- A rotation counts as clear exactly when no regions overlap, and the items and the cross are wholly
+  on the screen. Their regions may still reach past its edge.
 
 **Across a full set of rotations, each item takes each position exactly once.** That's proved, and so
-is the rest of the way to the files:
+are these:
 
 - A position is the same place on the same ring in every rotation. No rotation has an item twice, or
   changes its name or the size that you gave it, and the first has each item where you put it.
 - regions.csv and regions.json have a row for each position of each rotation, with the name, label
   and rectangles of what's there. An item's label is in each position exactly once.
 - trials.csv has a line for each rotation, with the name and label of the item in each position.
+
+That positions are numbered ring by ring, and clockwise from the top, is only tested.
 
 **An overlap in any rotation of any set is always reported.** It's proved that:
 
@@ -189,21 +207,22 @@ is the rest of the way to the files:
 - A set counts as clear exactly when all its rotations do, and as confusable if any has an overlap.
 - regions.csv, regions.json and trials.csv have all of each set's rows, and no others.
 - In every set, a position has an item's role just when that item is there.
-- Every column belongs to an item. Renaming or moving an item changes no set, and removing one
-  removes just its column.
+- Every column belongs to an item. Renaming or moving an item leaves the table's cells as they are,
+  and removing one removes just its column.
 
-Reading the table is only tested, and so is writing it back for the dialog. Sets from a file or the
+Loading the table is only tested, and so is writing it back for the dialog. Sets from a file or the
 browser's storage are checked at run time.
 
 **The lists are balanced.** It's proved that across the lists each set has each rotation exactly
-once, and that within a list the numbers of times that a role takes any two positions differ by at
-most one. It's proved that lists.csv has, for each list and set, that rotation's line of trials.csv,
-and no other. The order of the lines in the CSV files, while there are sets, is only tested.
+once, and that within a list a role takes every position equally often, give or take one. It's also
+proved that lists.csv has just one line for each list and set, copied from trials.csv for the
+rotation that the list gives that set.
 
 **The page's advice holds.** It's proved that no regions overlap, in any set, at the error that a
 layout is said to tolerate, and that some do at 0.01° more, unless it's the limit of 10°. That a
 smaller error is safe too is only tested. Rounding can move an equal region by a pixel, so two may
 overlap at one error and not at the next, and the page then gives the error before the first overlap.
+
 It's proved that a layout from **Find rings that fit** is clear in every rotation of every set, and
 differs from yours only in the rings' radii and the items' places. That the search finds one is only
 tested.
@@ -214,10 +233,6 @@ opened, or read from the browser's storage, is checked at run time, and so is ea
 **A layout that was saved or stored before still opens, and exports the same files.** This is only
 tested, against the files that the earlier version wrote for one layout. `stet check` also compares
 the saved types with those in saved/.
-
-The proofs are about calls that return, and stop at the text of each file. Only tests cover the CSV
-headings, the degrees in a row, and the cells for `kind` and `off_screen` in regions.csv. All that
-the page shows and does is only tested, including its downloads and notices.
 
 ## The code
 
