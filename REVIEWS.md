@@ -1,5 +1,60 @@
 # Reviews
 
+## 2027-01-08, at 8cf7d61
+
+**Two small bugs were found, and neither loses work or changes an export.** This review looked where
+the one below didn't. The built page was tried in Chromium, with:
+
+- 1,200 random edits, Undos and Redos. After every third, the verdict, the drawing and the tables
+  agreed with a fresh page that had the same layout.
+- 150 layouts on phones, projectors, wide screens and the ends of every range. Nothing panicked. Of
+  1.7 million lines of sight, from heads anywhere in their range, none landed outside its region.
+- Entries ended by a click or a tap, keys and scrolling during a drag, drags on a portrait screen,
+  130 Undos, replacing work and getting it back, and going Back after another tab's edit.
+- Tables shaped as R writes them, joined tables, invisible characters, layout files edited by hand,
+  blocked or unreadable storage, and windows down to 320 px wide.
+- **Find rings that fit** on 200 sets of 24 words, sorted and not. The longest wait was 3.3 s.
+
+### Bugs
+
+1. **After a renaming, a click on another item in the side panel can be lost.** In the first example,
+   in a window of 1440 × 900, click candle under Ring 1. Type `hippopotamus` as its name, without
+   Enter, and click candy beside it. The name should be kept and candy selected, as happens with
+   `strawberry`. The name is kept, but hippopotamus stays selected, so an edit meant for candy would
+   go to it. A second click works. The same goes for pear, sandal and lamp.
+2. **A cell that looks empty is said to be too long.** With an item named target, load `set,target`
+   and the row `s1,` followed by a zero-width space (U+200B, or U+2060). The dialog should say that
+   the cell is empty, as it does for a no-break space. It says "Line 2: The cell for “target” has
+   more than 40 characters." A last line with only that character gets "The set's name has more than
+   40 characters."
+
+### For the owner to decide
+
+Each of these agrees with README.md, but could hurt a study. The settings and "the four words" are as
+in the review below, whose five questions are still open.
+
+1. **A second heading line is loaded as a set, and can swap roles.** With the four words, load these
+   two tables, one under the other:
+
+       set,target,cohort,rhyme,unrelated
+       s1,beaker,beetle,speaker,ox
+       set,cohort,target,rhyme,unrelated
+       s2,hammock,hammer,clamor,pear
+
+   The page says "Loaded 3 sets." Every list has a trial named `set` that shows the words "target"
+   and "cohort", and s2's target is hammock. Should a row that repeats the headings be refused?
+2. **A table with no heading line can lose its first set.** Name the words beaker, beetle, speaker
+   and ox, and load just the rows `s1,beaker,beetle,speaker,ox` and `s2,hammer,hammock,clamor,pear`.
+   The first is taken for the headings, and the page says "Loaded 1 set." Should it warn when the
+   first heading isn't `set`? That would catch question 1 below too.
+3. **Removing an item drops its column from every set, with no notice.** Load a table with a column
+   for target, click that word in the drawing, and press Delete. Its words go from all the sets, and
+   after a reload there's no Undo. Should the page ask first, or say what went?
+4. **An empty ring can stop Find rings that fit.** Put the four words on a ring of 2°, and add an
+   empty ring of 20°. The page says "Scaling the rings doesn't clear this. Try smaller or fewer
+   items, or a steadier head." Remove the empty ring, and it says "It fits at 5.9°." Should a ring
+   with no items count?
+
 ## 2027-01-08, at 876b373
 
 **No bug was found.** The built page was tried in Chromium, with:
