@@ -1,3 +1,5 @@
+import codec
+import sha256
 import test_tabs { css, open_blank_tab, open_tab }
 import ./page_helpers { exports_of, open_design, open_file, rect_of }
 import ./rules/design { Design }
@@ -58,6 +60,38 @@ test "a layout that an earlier version stored or saved opens, and exports the sa
   expect (try tab.downloads().last()).text() == old_layout
   tab.click("Export")
   expect not tab.is_checked("Equal regions")
+}
+
+// An earlier version saved these, from tables that are now refused.
+const with_set_named_set: Str = embed "old_layout/set_named_set.json"
+const with_line_break: Str = embed "old_layout/line_break.json"
+const with_invisible_cells: Str = embed "old_layout/invisible_cells.json"
+
+test "sets that an earlier version took still open, and export the same files" {
+  set_time_limit(2m)
+
+  // The digest is of the four files that the earlier version exported, one after another.
+  (layout, names, digest) = each(
+    (
+      with_set_named_set,
+      "s1|set|s2",
+      "e54c1a5ffc778e5b441de7be1f19ea19a80b151f75542129eac7ef128946da23",
+    ),
+    (with_line_break, "s1", "084573d342952083a8d2fcc30a0bb65bbd0403e23f7922fc6f622f1a3d58fc5a"),
+    (
+      with_invisible_cells,
+      "\u{ad}",
+      "624b5eacc744ee3eb8bc56365e145f773dff41db5f2fc11eba9436ac100c1bd4",
+    ),
+  )
+  tab = open_blank_tab()
+  is_stored = each(true, false)
+  if is_stored { tab.store(:local, "design", layout) }
+  tab.visit("/")
+  if not is_stored { open_file(tab, "layout.json", layout) }
+
+  expect tab.texts(css(".set-picker label")).join("|") == names
+  expect codec.hex(sha256.sha256(exports_of(tab).join(""))) == digest
 }
 
 test "no name makes a part of the page scroll sideways, or is cut off on its button" {
