@@ -4,7 +4,9 @@ import ../page_helpers {
   drawn_names, enter, exports_of, load_table, open_design, open_file, open_study, paste_table,
   rect_of,
 }
-import ../rules/helpers { five_sets, five_sets_with_tabs, four_words, many_sets, with_table }
+import ../rules/helpers {
+  beaker_to_ox, five_sets, five_sets_with_tabs, four_words, many_sets, with_table,
+}
 
 with test_tabs
 
@@ -76,6 +78,78 @@ test "a file with a mistake is shown for mending, and one that isn't UTF-8 is re
   choose_file(tab, concat(["set,cohort\na,caf", [0xe9]]))
   expect tab.has_text(css("dialog .alert"), "sets.csv isn't a table in UTF-8 text.")
   expect tab.value("Table of sets") == "{five_sets}\n" and tab.is_disabled("Undo")
+}
+
+// Pastes the table, and then loads it from a file. Each has to change nothing, and keep the text.
+fn expect_refusal(tab: BrowserTab, text: Str, reason: Str) {
+  before = tab.stored(:local, "design")
+  for is_pasted in [true, false] {
+    if is_pasted { load_table(tab, text) } else { choose_file(tab, text.bytes) }
+    expect tab.texts(css("dialog .alert")) == ["{reason} Nothing was changed."]
+    expect tab.value("Table of sets") == text and tab.stored(:local, "design") == before
+    tab.click("Cancel")
+  }
+}
+
+const heading_rule =
+  "but the first column has to name the sets under the heading “set”, with commas "
+    + "or tabs between the cells."
+
+test "a table whose first heading isn't set is refused" {
+  set_time_limit(2m)
+  tab = open_design(beaker_to_ox(6))
+  expect_refusal(
+    tab,
+    "s1,beaker,beetle,speaker,ox\ns2,hammock,hammer,clamor,pear",
+    "Line 1: The first heading is “s1”, {heading_rule}",
+  )
+
+  study = open_study()
+  for (text, heading) in [
+    ("target,cohort,rhyme,unrelated\ncaterpillar,beetle,speaker,ox", "target"),
+    ("item,target,cohort,rhyme,unrelated\ns1,caterpillar,beetle,speaker,ox", "item"),
+    ("set;target;cohort\ns1;caterpillar;beetle", "set;target;cohort"),
+  ] {
+    expect_refusal(study, text, "Line 1: The first heading is “{heading}”, {heading_rule}")
+  }
+}
+
+test "the first heading may be set in any letter case, or empty" {
+  tab = open_design(four_words())
+  heading = each("set", "Set", "")
+  load_table(tab, "{heading},target,cohort,rhyme,unrelated\ns1,caterpillar,beetle,speaker,ox")
+  expect tab.texts(css(".verdict strong")) == ["Looks could be confused in 1 of 1 set"]
+  expect tab.has_text(css(".verdict small"), "up to 0.24°.")
+  expect tab.texts(css(".filmstrip .faulty")) == ["Rotation 2", "Rotation 4"]
+}
+
+test "two tables that were pasted together are refused at the second's headings" {
+  set_time_limit(2m)
+  heading = each("set", "SET")
+  text = """
+    set,target,cohort,rhyme,unrelated
+    s1,beaker,beetle,speaker,ox
+    {heading},cohort,target,rhyme,unrelated
+    s2,hammock,hammer,clamor,pear
+    """
+  expect_refusal(
+    open_study(),
+    text,
+    "Line 3: This starts with “{heading}”, so it looks like a second heading line.",
+  )
+}
+
+test "set may still be a word, a role or a part of a set's name" {
+  tab = open_design(four_words())
+  load_table(tab, "set,target\nset 1,set\nsets,sit")
+  expect tab.is_visible("Loaded 2 sets.") and drawn_names(tab) == "set|cohort|rhyme|unrelated"
+  tab.click("Edit target")
+  enter(tab, "Name", "set")
+  before = tab.stored(:local, "design")
+  tab.click("Stimulus sets")
+  expect tab.value("Table of sets") == "set,set\nset 1,set\nsets,sit\n"
+  tab.click("Load table")
+  expect tab.count(css("dialog")) == 0 and tab.stored(:local, "design") == before
 }
 
 test "a table with semicolons doesn't pass without a warning" {
