@@ -154,3 +154,44 @@ test "the table reads back whatever the items are called" {
   cells = [Cell { name: "x,\n\"y\"", width_at_100: 7 }, Cell { name: "-ing\ts" }]
   expect reads_back([awkward(), "a", awkward()], [",", "\""], cells)
 }
+
+// How one of the tables that are pasted together begins.
+type Start = set | capitals | empty_heading | no_set_names | no_heading_line
+
+// The first set's words are the layout's own, so they could pass for headings.
+const meant = [("target", "cohort"), ("beaker", "beetle"), ("hammock", "hammer"), ("set", "sit")]
+
+test "tables that are pasted together are refused, or give each role the words meant for it" {
+  design = words(["target", "cohort"])
+  separator = each(",", "\t")
+  table_count = each(1, 2)
+  var lines = List<Text>(), starts = List<Start>(), is_swapped = false
+  for table in 0..table_count {
+    start = Start.all[each(0..Start.all.size)]
+    starts.push(start)
+    if start != :no_heading_line { is_swapped = each(false, true) }
+    roles = if is_swapped { "cohort,target" } else { "target,cohort" }
+    lines.push(match start {
+      :set => "set,{roles}"
+      :capitals => " SET ,{roles}"
+      :empty_heading => ",{roles}"
+      :no_set_names => roles
+      :no_heading_line => ""
+    })
+
+    for index in 2 * table..2 * table + 2 {
+      (target, cohort) = meant[index]
+      cells = if is_swapped { "{cohort},{target}" } else { "{target},{cohort}" }
+      lines.push(if start == :no_set_names { cells } else { "s{index},{cells}" })
+    }
+  }
+
+  text = lines.join("\n").replace(",", separator)
+  has_headings = starts[0] is :set | :capitals | :empty_heading
+  if refusal(text, design) == "taken" {
+    expect shown(with_table(design, text))
+      == meant[..2 * table_count].map(((target, cohort)) => "{target}|{cohort}")
+  } else {
+    expect not has_headings or starts[1..].any(start => start != :no_heading_line)
+  }
+}
