@@ -74,9 +74,11 @@ It's off in the examples, and in a layout from before there was one.
 - Cells are separated by tabs if the heading line has one, and otherwise by commas. Both have CSV's
   quoting, but between tabs a cell may also have a quote inside it, as in `5" nail`. A byte order
   mark, empty rows, empty cells at a row's end and white space at a cell's ends are ignored.
-- The first column names the sets, which have to differ. Each other heading is an item's label in
-  the layout, which is its *role*, and a cell is that item's name in that set. An item with no
-  column is the same in every set.
+- The first column names the sets, which have to differ. Its heading is `set`, in any letter case,
+  or is empty. A later row whose first cell is `set`, in any letter case, is refused as a second
+  heading line.
+- Each other heading is an item's label in the layout, which is its *role*, and a cell is that
+  item's name in that set. An item with no column is the same in every set.
 - A word that has a column may have another for its width at font size 100, such as `target width`.
   With no width there, the cell's word is counted in Courier, whatever width the layout has for it.
   If another item is labeled `target width`, that heading is its own, and the word's widths go by
@@ -124,6 +126,7 @@ sets**, is one step for Undo. A file with invalid sets isn't opened.
   which items are neighbors.
 - There's no separate CSV for spreadsheets, which may take a name such as `-ing` or `=` for a
   formula. Import the names as text.
+- In a table, a second heading line that starts with another word than `set` is taken for a set.
 - A required field that's left blank goes back to its value without a notice.
 - Labels with look-alike letters from two alphabets, such as a Latin and a Cyrillic A, may read the
   same.

@@ -94,7 +94,7 @@ pub const five_sets = """
   """
 
 // The same sets, as a spreadsheet might save them.
-pub const five_sets_with_tabs = "\u{feff}item\ttarget width\tunrelated\trhyme\tcohort\ttarget\r\n"
+pub const five_sets_with_tabs = "\u{feff}Set\ttarget width\tunrelated\trhyme\tcohort\ttarget\r\n"
   + "s1\t\tcarriage\tspeaker\tbeetle\t beaker \r\n"
   + "s2\t\tpear\thandle\tcandy\tcandle\r\n"
   + "s3\t\tmoon\tacrobat\tcaterpillar\tcat\r\n"

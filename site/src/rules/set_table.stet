@@ -21,6 +21,10 @@ pub fn read(text: Str, design: Design) -> Sets {
   var names = List<TrimmedName>()
   var columns = sources.map(source => Column { item_id: source.item.id, cells: [] })
   for row in rows {
+    if is_set_heading(row.cells[0]) {
+      row.refuse("This starts with “{row.cells[0]}”, so it looks like a second heading line.")
+    }
+
     if names.size == max_sets { row.refuse("A table can have at most {max_sets} sets.") }
     if row.cells.size > headings.cells.size {
       row.refuse(
@@ -79,7 +83,17 @@ fn quoting_problem(kind: csv.ErrorKind) -> Text {
   }
 }
 
+fn is_set_heading(cell: Str) -> Bool { cell.equals_no_case_ascii("set") }
+
 fn read_headings(row: Row, design: Design) -> List<Source> {
+  first = row.cells[0]
+  if not (first.is_empty() or is_set_heading(first)) {
+    row.refuse(
+      "The first heading is “{first}”, but the first column has to name the sets under the heading "
+        + "“set”, with commas or tabs between the cells."
+    )
+  }
+
   var sources = List<Source>()
   for at in 1..row.cells.size {
     heading = row.cells[at]

@@ -44,17 +44,21 @@ test "a cell may be quoted, and white space around it is dropped" {
   expect loaded(text) == ["target|{name}|rhyme|unrelated"]
 }
 
-test "empty rows, empty cells at a row's end and the first heading don't matter" {
+test "empty rows, empty cells at a row's end and an empty first heading don't matter" {
   text = each(
     "\n\t\t\n,,\n\"\",\"\"\nset,cohort\n , \na,beetle",
     "\u{feff}\n \t\nset\tcohort\n\na\tbeetle\n",
     "set,cohort,,\na,beetle,,,,",
     "set,cohort,cohort width\na,beetle",
     "\tcohort\na\tbeetle",
-    "cohort,cohort\na,beetle",
-    "cohort width,cohort\n7,beetle",
   )
   expect loaded(text) == ["target|beetle|rhyme|unrelated"]
+}
+
+test "an item's heading can't be the first" {
+  heading = each("cohort", "cohort width")
+  expect refusal("{heading},cohort\n7,beetle", four_words())
+    .starts_with("1: The first heading is “{heading}”, but")
 }
 
 test "a table with a mistake is refused, with its line" {
@@ -135,6 +139,12 @@ fn reads_back(roles: [Name], names: [TrimmedName], cells: [Cell]) -> Bool {
   columns = design.items[1..].map(item => Column { item_id: item.id, cells })
   sets = Sets.of(names, columns) else return true
   design.use_sets(sets)
+
+  // Only an earlier version could have loaded such sets.
+  if names.any(name => name.lower_ascii() == "set") {
+    return refusal(write(design), design) != "taken"
+  }
+
   read(write(design), design) == sets
 }
 

@@ -20,7 +20,7 @@ pub view SetsDialog(on.close) {
     editor.change(it => it.use_sets(copy sets))
     loaded = "Loaded {sets.names.size.with_noun("set", "sets")}"
     if sets.columns.is_empty() {
-      // This is what becomes of a table with semicolons between its cells.
+      // This is what becomes of rows with semicolons between their cells, under a lone "set".
       toasts.show(
         "{loaded}, but no item has a column. Separate the cells with commas or tabs.",
         kind: :warning,
@@ -57,8 +57,12 @@ pub view SetsDialog(on.close) {
       <h2>"Stimulus sets"</h2>
       <p id="sets-help">
         "Paste up to {max_sets} sets, a row for each, with commas or tabs between the cells. The first "
-        "column names the set. Each other heading is an item's label, and its cells are that item's "
-        "names. For a word's width at font size 100, add a column with " <b>"width"</b>
+        "column names the sets. Its heading has to be "
+        <b>"set"</b>
+        " or empty, and no set may be named "
+        <b>"set"</b>
+        ". Each other heading is an item's label, and its cells are that item's names. "
+        "For a word's width at font size 100, add a column with " <b>"width"</b>
         " after its label."
       </p>
       <TableField text={edit @text}/>

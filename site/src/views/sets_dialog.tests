@@ -152,9 +152,15 @@ test "set may still be a word, a role or a part of a set's name" {
   expect tab.count(css("dialog")) == 0 and tab.stored(:local, "design") == before
 }
 
-test "a table with semicolons doesn't pass without a warning" {
+test "the dialog gives the rule for the first heading" {
   tab = open_design(four_words())
-  load_table(tab, "set;cohort\na;beetle")
+  tab.click("Stimulus sets")
+  expect tab.has_text(css("#sets-help"), "has to be set or empty, and no set may be named set.")
+}
+
+test "rows with semicolons don't pass without a warning" {
+  tab = open_design(four_words())
+  load_table(tab, "set\na;beetle")
   expect tab.has_text(css(".toast"), "Loaded 1 set, but no item has a column.")
 }
 
