@@ -94,6 +94,23 @@ test "a stray quote between commas is refused" {
   expect refusal(text, four_words()).starts_with("3: A quote is out of place.")
 }
 
+test "a line break is refused anywhere inside a cell's quotes, on the line where the cell starts" {
+  cell = each("\"a\nb\"", "\"a\n\"", "\"\na\"", "\"\n\"", "\"a\n\nb\"", "\"a\nb\"c")
+  (text, line) = each(
+    ("{cell},target\ns1,cat", 1),
+    ("set,target,{cell}\ns1,cat", 1),
+    ("set,target\n{cell},cat", 2),
+    ("set,target,target width\ns1,cat,{cell}", 2),
+    ("set,target\ns1,cat\n\n{cell}", 4),
+  )
+  spelled = text.replace(",", each(",", "\t")).replace("\n", each("\n", "\r\n", "\r"))
+  expect refusal(spelled, four_words()) == "{line}: A cell has a line break or a stray quote."
+}
+
+test "a mistake in the quotes doesn't hide an earlier mistake" {
+  expect refusal("item,target\ns1,\"cat", four_words()).starts_with("1: The first heading is")
+}
+
 test "a table has 1 to 200 sets" {
   expect refusal(" \n", four_words()) == "1: The table is empty."
   expect refusal(many_sets(0), four_words()) == "1: There are no sets under the headings."

@@ -152,6 +152,26 @@ test "set may still be a word, a role or a part of a set's name" {
   expect tab.count(css("dialog")) == 0 and tab.stored(:local, "design") == before
 }
 
+test "a cell that runs over several lines is refused where it starts" {
+  set_time_limit(2m)
+  tab = open_study()
+  for text in [
+    "set,target\ns1,\"ice\ncream\"",
+    "set\ttarget\tcohort\ns1\t\"\tx\ns2\t\"\ty\ns3\t!\tz",
+    "set\ttarget\tcohort\ns1\tx\t\"\ns2\ty\t\"\ns3\tz\t!",
+  ] {
+    expect_refusal(tab, text, "Line 2: A cell has a line break or a stray quote.")
+  }
+}
+
+test "a quoted cell on one line still loads" {
+  tab = open_design(four_words())
+  load_table(tab, "set,target\ns1,\"ice cream\"")
+  expect rect_of(tab, "[data-item='1'] .body").ends_with(" 270 60")
+  load_table(tab, "set\ttarget\tcohort\ns1\t\"\"\"\"\t5\" nail")
+  expect drawn_names(tab) == "\"|5\" nail|rhyme|unrelated"
+}
+
 test "the dialog gives the rule for the first heading" {
   tab = open_design(four_words())
   tab.click("Stimulus sets")
