@@ -222,3 +222,31 @@ test "tables that are pasted together are refused, or give each role the words m
     expect not has_headings or starts[1..].any(start => start != :no_heading_line)
   }
 }
+
+// Returns every text of up to three of these pieces.
+fn jumbles(pieces: [Str]) -> List<Text> {
+  pairs = pieces.flat_map(first => pieces.map(second => "{first}{second}"))
+  Set.of(pairs.flat_map(pair => pieces.map(third => "{pair}{third}"))).keys()
+}
+
+test "each line gives the one set or the mistake that it would alone, whatever is around it" {
+  set_time_limit(2m)
+  design = words(["target"])
+  separator = each(",", "\t")
+  headings = "set{separator}target"
+  cells = jumbles(["", "a", " ", "\"", separator])
+  first = "s1{separator}{cells[each(0..cells.size)]}"
+  is_first_taken = refusal("{headings}\n{first}", design) == "taken"
+  for cell in cells {
+    second = "s2{separator}{cell}"
+    text = "{headings}\n{first}\n\n{second}"
+    if not is_first_taken {
+      expect refusal(text, design).starts_with("2: ")
+    } else if refusal("{headings}\n{second}", design) != "taken" {
+      expect refusal(text, design).starts_with("4: ")
+    } else {
+      alone = [first, second].flat_map(row => shown(with_table(design, "{headings}\n{row}")))
+      expect read(text, design).names == ["s1", "s2"] and shown(with_table(design, text)) == alone
+    }
+  }
+}
