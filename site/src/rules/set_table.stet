@@ -12,15 +12,13 @@ data Source { item: Item, role: Text, name_at: Size, width_at: Size? = none }
 
 // Fails at the first mistake.
 pub fn read(text: Str, design: Design) -> Sets {
-  all = rows_in(text)
-  headings = all.first() else fail Mistake { line: 1, problem: "The table is empty." }
-  rows = all[1..]
+  var rows = RowReader(text)
+  headings = rows.next() else fail Mistake { line: 1, problem: "The table is empty." }
   sources = read_headings(headings, design)
-  if rows.is_empty() { headings.refuse("There are no sets under the headings.") }
 
-  var names = List<TrimmedName>()
+  var names = List<TrimmedName>(), name_lines = List<Int>()
   var columns = sources.map(source => Column { item_id: source.item.id, cells: [] })
-  for row in rows {
+  while rows.next() is some(row) {
     if is_set_heading(row.cells[0]) {
       row.refuse("This starts with “{row.cells[0]}”, so it looks like a second heading line.")
     }
@@ -34,48 +32,66 @@ pub fn read(text: Str, design: Design) -> Sets {
 
     name = row.name_at(0, "The set's name")
     if names.find(name) is some(earlier) {
-      row.refuse("The set on line {rows[earlier].line} is named “{name}” too.")
+      row.refuse("The set on line {name_lines[earlier]} is named “{name}” too.")
     }
 
     names.push(name)
+    name_lines.push(row.line)
     for index, source in sources { columns[index].cells.push(row.cell_for(source)) }
   }
 
+  if names.is_empty() { headings.refuse("There are no sets under the headings.") }
   Sets.of(names, columns) else panic("each row and heading has been checked")
 }
 
 // The cells are trimmed, and the last one isn't empty.
 data Row { line: Int, cells: List<Text> }
 
-fn rows_in(text: Str) -> List<Row> {
-  has_tabs = heading_line(text).has('\t')
+// Reads each line by itself, so that no quote can join it to the next.
+type RowReader { lines: List<Text>, has_tabs: Bool, lines_read: Size = 0 }
+
+fn RowReader.new(text: Str) -> RowReader {
+  unified = text.replace("\r\n", "\n").replace("\r", "\n")
+  lines = unified.lines().map(line => Text(line))
+  RowReader { lines, has_tabs: heading_line(lines).has('\t') }
+}
+
+// Rows of empty cells may come before it.
+fn heading_line(lines: [Text]) -> Text {
+  lines.first_where(line => not unicode.trim(line.replace(",", "").replace("\"", "")).is_empty())
+    else ""
+}
+
+// Skips empty rows.
+fn RowReader.next(edit self) -> Row? {
+  while @lines_read < @lines.size {
+    @lines_read += 1
+    var cells = cells_in(@lines[@lines_read - 1], @has_tabs) catch e {
+      fail Mistake { line: @lines_read, problem: quoting_problem(e.kind, @lines[@lines_read..]) }
+    }
+
+    cells.truncate((cells.find_last_where(cell => not cell.is_empty()) else continue) + 1)
+    return Row { line: @lines_read, cells }
+  }
+
+  none
+}
+
+fn cells_in(line: Str, has_tabs: Bool) -> List<Text> {
   separator: csv.Separator = if has_tabs { '\t' } else { ',' }
 
   // A spreadsheet copies a cell such as 5" nail without putting quotes around it.
   quotes = if has_tabs { csv.QuoteMode.allow_bare } else { :strict }
-  strict = csv.repair(text, separator, csv.Leniency { quotes, trim_around_quotes: true })
-  var reader = csv.reader(strict, separator), rows = List<Row>()
-  while reader.next() catch e {
-    fail Mistake { line: e.line, problem: quoting_problem(e.kind) }
-  } {
-    var cells = reader.row.map(cell => Text(unicode.trim(cell)))
-    cells.truncate((cells.find_last_where(cell => not cell.is_empty()) else continue) + 1)
-    rows.push(Row { line: reader.line, cells })
-  }
-
-  rows
+  strict = csv.repair(line, separator, csv.Leniency { quotes, trim_around_quotes: true })
+  var reader = csv.reader(strict, separator)
+  if not reader.next() { return [] }
+  reader.row.map(cell => Text(unicode.trim(cell)))
 }
 
-// Rows of empty cells may come before it.
-fn heading_line(text: Str) -> Text {
-  lines = text.replace("\r", "\n")
-  lines.lines()
-      .first_where(line => not unicode.trim(line.replace(",", "").replace("\"", "")).is_empty())
-    else ""
-}
-
-fn quoting_problem(kind: csv.ErrorKind) -> Text {
+fn quoting_problem(kind: csv.ErrorKind, later_lines: [Text]) -> Text {
   match kind {
+    :unclosed_quote if later_lines.any(line => line.has('"')) =>
+      "A cell has a line break or a stray quote."
     :unclosed_quote => "A quote isn't closed."
     :bare_quote | :text_after_quote =>
       "A quote is out of place. Put quotes around the whole cell, and double any inside it."

@@ -83,7 +83,7 @@ test "a table with a mistake is refused, with its line" {
     ("s5", "\n,,\n s1 ", "8: The set on line 2 is named “s1” too."),
     ("s5", " ", "6: The set's name is empty."),
     ("s5", "s".repeat(41), "6: The set's name has more than 40 characters."),
-    ("pear,\ns3,cat", "\"pe\nar\",\ns3,", "5: The cell for “target” is empty."),
+    ("pear,\ns3,cat", "\"pe\nar\",\ns3,", "3: A cell has a line break or a stray quote."),
   )
   text = five_sets.replace(good, bad).replace("\n", each("\n", "\r\n"))
   expect refusal(text, four_words()) == message
@@ -95,7 +95,16 @@ test "a stray quote between commas is refused" {
 }
 
 test "a line break is refused anywhere inside a cell's quotes, on the line where the cell starts" {
-  cell = each("\"a\nb\"", "\"a\n\"", "\"\na\"", "\"\n\"", "\"a\n\nb\"", "\"a\nb\"c")
+  cell = each(
+    "\"a\nb\"",
+    "\"a\n\"",
+    "\"\na\"",
+    "\"\n\"",
+    "\"a\n\nb\"",
+    "\"a\nb\"c",
+    " \"a\nb\" ",
+    "\"a\"\"\nb\"",
+  )
   (text, line) = each(
     ("{cell},target\ns1,cat", 1),
     ("set,target,{cell}\ns1,cat", 1),
@@ -158,7 +167,9 @@ fn reads_back(roles: [Name], names: [TrimmedName], cells: [Cell]) -> Bool {
   design.use_sets(sets)
 
   // Only an earlier version could have loaded such sets.
-  if names.any(name => name.lower_ascii() == "set") {
+  texts = names.map(name => Text(name)) + cells.map(cell => Text(cell.name))
+  has_line_break = texts.any(text => text.has('\n') or text.has('\r'))
+  if has_line_break or names.any(name => name.lower_ascii() == "set") {
     return refusal(write(design), design) != "taken"
   }
 
@@ -178,7 +189,7 @@ fn awkward() -> Name {
 }
 
 test "the table reads back whatever the items are called" {
-  cells = [Cell { name: "x,\n\"y\"", width_at_100: 7 }, Cell { name: "-ing\ts" }]
+  cells = [Cell { name: "x,\"y\"", width_at_100: 7 }, Cell { name: "-ing\ts" }]
   expect reads_back([awkward(), "a", awkward()], [",", "\""], cells)
 }
 
