@@ -172,6 +172,19 @@ test "a quoted cell on one line still loads" {
   expect drawn_names(tab) == "\"|5\" nail|rhyme|unrelated"
 }
 
+test "a cell that looks empty is empty" {
+  set_time_limit(2m)
+  unseen = each("\u{200b}", "\u{2060}")
+  tab = open_design(four_words())
+  expect_refusal(tab, "set,target\ns1,{unseen}", "Line 2: The cell for “target” is empty.")
+  expect_refusal(tab, "set,target\n{unseen},cat", "Line 2: The set's name is empty.")
+  load_table(tab, "set,target\ns1,cat\n{unseen}")
+  expect shown_table(tab) == "set,target\ns1,cat\n"
+
+  load_table(tab, "set,target,target width\ns1,beaker,{unseen}")
+  expect rect_of(tab, "[data-item='1'] .body").ends_with(" 180 60")
+}
+
 test "the dialog gives the rule for the first heading" {
   tab = open_design(four_words())
   tab.click("Stimulus sets")
