@@ -261,3 +261,54 @@ test "each line gives the one set or the mistake that it would alone, whatever i
     }
   }
 }
+
+fn outcome(text: Str) -> Text {
+  design = words(["target", "cohort"])
+  sets = read(text, design) catch e { return "{e.line}: {e.problem}" }
+  "{sets.names.join("|")}: {shown(with_table(design, text)).join(" ")}"
+}
+
+// Each _ is a place where a cell can be empty.
+const tables_with_gaps: List<Text> = [
+  "_", "set,target\n_", "_\n_,_\nset,target\ns1,cat", "_,target\ns1,cat", "set,_,target\ns1,a,cat",
+  "set,target,_\ns1,cat", "set,target\ns1,cat,_,_", "set,target\n_,cat", "set,target\ns1,_",
+  "set,target,cohort\ns1,_,cat", "set,target width,target\ns1,_,cat",
+  "set,target\ns1,cat\n_,_\ns2,dog\n_",
+]
+
+test "white space and invisible characters are an empty cell, wherever it is" {
+  // These take in spaces, joiners, marks of direction, a soft hyphen, a filler, selectors and tags.
+  unseen = each(
+    "\u{200b}",
+    "\u{2060}",
+    "\u{200d}",
+    "\u{feff}",
+    "\u{a0}",
+    "\u{200e}",
+    "\u{202a}",
+    "\u{ad}",
+    "\u{34f}",
+    "\u{180e}",
+    "\u{3164}",
+    "\u{fe0f}",
+    "\u{e0020}",
+  )
+  cell = each(unseen, "\"{unseen}\"", " {unseen}\u{3000}\u{200c} ", unseen.repeat(41))
+  separator = each(",", "\t")
+  for table in tables_with_gaps {
+    text = table.replace(",", separator)
+    expect outcome(text.replace("_", cell)) == outcome(text.replace("_", ""))
+  }
+}
+
+test "no short cell is called too long, and one with a visible character keeps the others" {
+  for code in 0..0x10000 {
+    text = "{Char.of(code) else continue}"
+    if TrimmedName.of(text) is none and not "\"\n\r".contains(text) {
+      expect outcome("set,target\ns1,{text}") == "2: The cell for “target” is empty."
+    }
+  }
+
+  expect outcome("set,target\n\u{200b}s1,\u{200e}a\u{ad}b\u{2060} ")
+    == "\u{200b}s1: \u{200e}a\u{ad}b\u{2060}|cohort"
+}
