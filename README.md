@@ -74,6 +74,8 @@ It's off in the examples, and in a layout from before there was one.
 - Cells are separated by tabs if the heading line has one, and otherwise by commas. Both have CSV's
   quoting, but between tabs a cell may also have a quote inside it, as in `5" nail`. A byte order
   mark, empty rows, empty cells at a row's end and white space at a cell's ends are ignored.
+- A cell with only white space and invisible characters, such as a zero-width space, is empty. A
+  cell with a visible character keeps its invisible ones.
 - A row is one line. A cell with a line break anywhere inside its quotes is refused, on the line
   where it starts.
 - The first column names the sets, which have to differ. Its heading is `set`, in any letter case,

@@ -44,7 +44,7 @@ pub fn read(text: Str, design: Design) -> Sets {
   Sets.of(names, columns) else panic("each row and heading has been checked")
 }
 
-// The cells are trimmed, and the last one isn't empty.
+// The cells are trimmed, any that looks empty is empty, and the last one isn't.
 data Row { line: Int, cells: List<Text> }
 
 // Reads each line by itself, so that no quote can join it to the next.
@@ -58,8 +58,11 @@ fn RowReader.new(text: Str) -> RowReader {
 
 // Rows of empty cells may come before it.
 fn heading_line(lines: [Text]) -> Text {
-  lines.first_where(line => not unicode.trim(line.replace(",", "").replace("\"", "")).is_empty())
-    else ""
+  lines.first_where(line => not looks_empty(line.replace(",", "").replace("\"", ""))) else ""
+}
+
+fn looks_empty(text: Str) -> Bool {
+  text.chars.all(char => char.is_space() or unicode.is_default_ignorable(char))
 }
 
 // Skips empty rows.
@@ -85,7 +88,7 @@ fn cells_in(line: Str, has_tabs: Bool) -> List<Text> {
   strict = csv.repair(line, separator, csv.Leniency { quotes, trim_around_quotes: true })
   var reader = csv.reader(strict, separator)
   if not reader.next() { return [] }
-  reader.row.map(cell => Text(unicode.trim(cell)))
+  reader.row.map(cell => if looks_empty(cell) { "" } else { Text(unicode.trim(cell)) })
 }
 
 fn quoting_problem(kind: csv.ErrorKind, later_lines: [Text]) -> Text {

@@ -168,6 +168,7 @@ fn reads_back(roles: [Name], names: [TrimmedName], cells: [Cell]) -> Bool {
 
   // Only an earlier version could have loaded such sets.
   texts = names.map(name => Text(name)) + cells.map(cell => Text(cell.name))
+  if texts.any(text => looks_empty(text)) { return true }
   has_line_break = texts.any(text => text.has('\n') or text.has('\r'))
   if has_line_break or names.any(name => name.lower_ascii() == "set") {
     return refusal(write(design), design) != "taken"
