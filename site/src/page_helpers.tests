@@ -29,6 +29,17 @@ pub fn enter(tab: BrowserTab, field: Str, text: Str) {
   tab.press("tab")
 }
 
+// Holds the mouse's button down on the target's middle for as long as a person would. Measuring it
+// moves the test to Chromium, where a control can move from under the pointer.
+pub fn click_slowly(tab: BrowserTab, target: Str) {
+  tab.hover(target)
+  box = tab.bounding_box(target)
+  tab.point_at(target, box.width / 2.0, box.height / 2.0)
+  tab.pointer_down()
+  wait(100ms)
+  tab.pointer_up()
+}
+
 pub fn open_file(tab: BrowserTab, name: Str, text: Str) {
   tab.add_file(name, "application/json", text.bytes)
   tab.type(css("input[type=file]"), name)

@@ -1,5 +1,5 @@
-import test_tabs { css, in_row, open_tab }
-import ../page_helpers { enter, open_bench, open_two_boxes, rect_of }
+import test_tabs { BrowserTab, css, in_row, open_tab }
+import ../page_helpers { click_slowly, enter, open_bench, open_two_boxes, rect_of }
 
 with test_tabs
 
@@ -50,6 +50,33 @@ test "a name that's left half typed goes to its own item, and a blank one is tur
   tab.click("Edit pear")
   enter(tab, "Name", "  ")
   expect tab.texts(css(".item-chip")) == ["candle", "cane", "pear", "sandal", "lamp", "candlestick"]
+}
+
+// The longer name will push the buttons after candle's along.
+fn begin_renaming_candle() -> BrowserTab {
+  tab = open_tab("/")
+  (width, height) = each((1440, 900), (1366, 768))
+  tab.resize(width, height)
+  tab.click("Edit candle")
+  tab.type("Name", "hippopotamus")
+  tab
+}
+
+test "one click keeps a longer name, and selects another item" {
+  set_time_limit(2m)
+  tab = begin_renaming_candle()
+  name = each("candy", "pear", "sandal", "lamp")
+  click_slowly(tab, "Edit {name}")
+  expect tab.is_visible("Edit hippopotamus") and tab.value("Name") == name
+}
+
+test "one click keeps a longer name, and adds one word or ring" {
+  set_time_limit(2m)
+  tab = begin_renaming_candle()
+  (button, counts) = each(("Add a word", "7 items"), ("Add a ring", "6 items|0 items"))
+  click_slowly(tab, button)
+  expect tab.is_visible("Edit hippopotamus")
+  expect tab.texts(css(".items h2 small")).join("|") == counts
 }
 
 test "a ring can be removed only while it's empty" {
