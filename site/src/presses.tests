@@ -1,0 +1,56 @@
+import test_tabs { BrowserTab, css, open_tab, wait }
+import ./page_helpers { click_slowly }
+
+with test_tabs
+
+type Way = mouse | finger | keyboard
+
+fn use_control(tab: BrowserTab, control: Str, way: Way) {
+  match way {
+    :mouse => click_slowly(tab, control)
+    :finger => tab.tap(control)
+    :keyboard => tab.press_in(control, "space")
+  }
+}
+
+// Returns what's stored, selected and refused, after an entry and then a press on the control.
+fn outcome(field: Str, entry: Str, control: Str, way: Way, with_enter: Bool) -> List<Text> {
+  tab = open_tab("/", browser: "{control} {way.name} {with_enter}")
+  tab.resize(1366, 768)
+  tab.click("Edit candle")
+  wait(1s)
+  tab.type(field, entry)
+  if with_enter { tab.press("enter") }
+  use_control(tab, control, way)
+  stored = tab.stored(:local, "design") else "nothing"
+  shown = tab.texts(css("[aria-pressed=true], [role=alert]"))
+  tab.close()
+  shown + [stored]
+}
+
+fn expect_as_after_enter(field: Str, entry: Str, controls: [Str]) {
+  for control in controls {
+    expected = outcome(field, entry, control, :mouse, with_enter: true)
+    for way in Way.all {
+      expect outcome(field, entry, control, way, with_enter: false) == expected
+    }
+  }
+}
+
+test "a button among the rings does the same job whether or not Enter ended a renaming" {
+  set_time_limit(5m)
+  expect_as_after_enter("Name", "hippopotamus", [
+    "Edit candy", "Edit candlestick", "Space evenly", "Add a word", "Add a box", "Add a ring",
+  ])
+}
+
+test "a button does the same job whether or not Enter ended an entry whose field it removes" {
+  set_time_limit(5m)
+  expect_as_after_enter("Name", each("ox", "x".repeat(41)), ["Edit pear", "Done", "Remove"])
+}
+
+test "a control does the same job whether or not Enter ended another entry that moves it" {
+  set_time_limit(5m)
+  expect_as_after_enter("Clockwise from top °", "200", ["Edit candy", "Edit candle"])
+  expect_as_after_enter("Screen width cm", "40", ["Corrects for head shifts"])
+}
