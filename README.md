@@ -42,6 +42,8 @@ in each position, as `position_1`, and its label, as `label_1`.
 White space at either end of a name that you enter is dropped, before its 40 characters are counted.
 A name in a saved or stored layout stays as it is until you edit it.
 
+One click or tap on a button keeps what you were typing, and then does that button's job.
+
 An entry that's refused changes nothing, and a notice says what the field takes. If the field takes
 decimals, the entry has a comma and the browser's language writes a point, it says to write one.
 
@@ -246,7 +248,8 @@ the saved types with those in saved/.
 - `site/src/rules/` has the geometry, rotations, sets and exports, with their claims and no page in
   them.
 - `site/src/editor.stet` has the open layout, its saving and Undo. `pointer.stet` and `keys.stet`
-  turn drags and keys into changes to it.
+  turn drags and keys into changes to it, and `presses.stet` keeps a click that ends an entry from
+  being lost.
 - `site/src/views/` draws it.
 
 The page uses Stet's look, data_table, code_view, undo, uploads, icons, dialog, menus, tabs, toasts,

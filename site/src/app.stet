@@ -4,6 +4,7 @@ import widgets/toasts
 import widgets/tooltips
 import ./editor
 import ./keys
+import ./presses
 import ./views/details { Details }
 import ./views/filmstrip { Filmstrip }
 import ./views/rings_panel { RingsPanel }
@@ -14,7 +15,7 @@ import ./views/toolbar { Toolbar }
 import ./views/verdict { Verdict }
 
 view Page() {
-  <div class="app" on.keydown={keys.press(event)}>
+  <div class="app" on.keydown={keys.press(event)} on.mount={presses.watch()}>
     <header class="top">
       <h1><Icon name={icons.scan_eye}/>"Eye Tracking Screen Layout"</h1>
       <Toolbar/>

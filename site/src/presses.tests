@@ -54,3 +54,29 @@ test "a control does the same job whether or not Enter ended another entry that 
   expect_as_after_enter("Clockwise from top °", "200", ["Edit candy", "Edit candle"])
   expect_as_after_enter("Screen width cm", "40", ["Corrects for head shifts"])
 }
+
+test "a refusal's notice doesn't come between a press and its click" {
+  tab = open_tab("/")
+  tab.resize(390, 800)
+  tab.type("Viewing distance cm", "57,5")
+
+  // This puts the button where the notice is going to be.
+  tab.scroll_by(css(".setup"), 0, tab.bounding_box("Add a ring").y - 745.0)
+  button = tab.bounding_box("Add a ring")
+  click_slowly(tab, "Add a ring")
+  expect tab.bounding_box(css("[role=alert]")).overlaps(button)
+  expect tab.has_text(css("[role=alert]"), "Write decimals with a point")
+  expect tab.texts(css(".items h2 small")) == ["6 items", "0 items"]
+}
+
+test "a press that's let go elsewhere does nothing, and the entry can still be kept" {
+  tab = open_tab("/")
+  tab.click("Edit candle")
+  tab.type("Name", "hippopotamus")
+  tab.point_at("Add a ring", 9.0, 9.0)
+  tab.pointer_down()
+  tab.point_at(css("h1"), 9.0, 9.0)
+  tab.pointer_up()
+  tab.press("enter")
+  expect tab.is_visible("Edit hippopotamus") and tab.texts(css(".items h2 small")) == ["6 items"]
+}
