@@ -45,7 +45,9 @@ A name in a saved or stored layout stays as it is until you edit it.
 One click or tap on a button keeps what you were typing, and then does that button's job.
 
 An entry that's refused changes nothing, and a notice says what the field takes. If the field takes
-decimals, the entry has a comma and the browser's language writes a point, it says to write one.
+decimals, the entry has a comma and the browser's language writes a point, it says to write one. The
+notice stays until you dismiss it or mend the entry. It covers no other notice, and waits behind any
+dialog that's open.
 
 ## Equal regions
 
@@ -133,6 +135,8 @@ sets**, is one step for Undo. A file with invalid sets isn't opened.
 - There's no separate CSV for spreadsheets, which may take a name such as `-ing` or `=` for a
   formula. Import the names as text.
 - In a table, a second heading line that starts with another word than `set` is taken for a set.
+- Notices that go by themselves show at the top of the window while a dialog is open. On a phone,
+  two at once cover the **Equal regions** switch until one goes.
 - A required field that's left blank goes back to its value without a notice.
 - Labels with look-alike letters from two alphabets, such as a Latin and a Cyrillic A, may read the
   same.

@@ -111,13 +111,43 @@ dialog.by-set.export { --code-max-height: 22dvh }
 .equal-regions { gap: 0.25rem 1rem }
 dialog.sets .alert, #set-note { overflow-wrap: anywhere }
 
-/* This keeps notices off the inspector. */
+.notices {
+  anchor-name: --notices;
+  position: fixed;
+  z-index: 10;
+  inset: auto 1rem 1rem;
+  max-width: 32rem;
+  max-height: 40dvh;
+  margin-inline: auto;
+  overflow-y: auto;
+  outline: none;
+}
+
+.notices [role] {
+  display: flex;
+  align-items: center;
+  justify-content: space-between;
+  gap: 1rem;
+  margin-top: 0.4rem;
+  padding: 0.6rem 1rem;
+  border-radius: 10px;
+  background: var(--ink);
+  color: var(--background);
+  overflow-wrap: anywhere;
+}
+
+.notices button { flex: none; padding: 0; border: none; background: none; box-shadow: none; color: inherit; text-decoration: underline }
+
+/* Toasts stack on top of the notices. Their own place is set inline. */
+.toasts:not(dialog *) { bottom: anchor(--notices top) !important }
+
+/* This keeps toasts off the inspector. */
 @media (width >= 66rem) {
   .toasts { --toasts-inset: auto 19rem 1rem auto }
 }
 
-/* The notes on sets make the Export dialog so tall that a notice would cover its buttons. */
-:root:has(dialog.by-set) .toasts { --toasts-inset: 1rem 1rem auto auto }
+/* Toasts move into an open dialog, whose buttons are at its foot. A wide one fits above its switch. */
+dialog .toasts { --toasts-inset: 0.25rem 0.5rem auto auto; width: min(26rem, 100% - 1rem) }
 
 @media (width < 66rem) {
   .app { grid-template: "top top" "main main" "setup items" / minmax(0, 1fr) minmax(0, 1fr); height: auto }

@@ -1,4 +1,5 @@
 import icons { Icon }
+import notices { Notices }
 import widgets/dialog
 import widgets/toasts
 import widgets/tooltips
@@ -36,6 +37,8 @@ view Page() {
     </main>
     <RingsPanel/>
     <dialog.ConfirmDialog/>
+    // Left to Stet, these would be drawn over the toasts and over any dialog.
+    <div class="notices" tabindex="-1"><Notices/><Notices status/></div>
     <toasts.ToastList/>
     <tooltips.Tooltips/>
   </div>

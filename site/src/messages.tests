@@ -1,4 +1,4 @@
-import test_tabs { BrowserTab, css, open_tab }
+import test_tabs { BrowserTab, css, open_tab, wait }
 import ./page_helpers { click_slowly, enter, load_table }
 
 with test_tabs
@@ -81,14 +81,20 @@ fn expect_in_reach(tab: BrowserTab, buttons: [Str]) {
 test "refusals and a warning leave every dialog's buttons in reach" {
   set_time_limit(5m)
   tab = open_in_each_arrangement()
-  if each(false, true) { load_table(tab, "set,pear\ns1,plum") }
+  if each(false, true) {
+    load_table(tab, "set,pear\ns1,plum")
+
+    // On a phone there's room for one toast above the Export dialog's switch, so let this one go.
+    wait(6s)
+  }
+
   empty_a_width(tab, "candy")
   tab.click("Done")
   refuse_two_entries(tab)
 
   tab.click("Export")
   expect tab.has_text(warning, "emptied")
-  expect_in_reach(tab, ["Regions", "JSON", "Close", "Download regions.csv"])
+  expect_in_reach(tab, ["Equal regions", "Regions", "JSON", "Close", "Download regions.csv"])
   tab.click("Stimulus sets")
   expect_in_reach(tab, ["Load a file", "Cancel", "Load table"])
   tab.press_in("How it's worked out", "enter")
