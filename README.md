@@ -88,17 +88,19 @@ It's off in the examples, and in a layout from before there was one.
 - Each other heading is an item's label in the layout, which is its *role*, and a cell is that
   item's name in that set. An item with no column is the same in every set.
 - A word that has a column may have another for its width at font size 100, such as `target width`.
-  With no width there, the cell's word is counted in Courier, whatever width the layout has for it.
-  If another item is labeled `target width`, that heading is its own, and the word's widths go by
-  its number, as in `target #1 width`.
+  With no width there, the cell's word is counted in Courier: a table sets aside the side panel's
+  width, even for the same word. If another item is labeled `target width`, that heading is its own,
+  and the word's widths go by its number, as in `target #1 width`.
 - A table with a mistake is refused whole, and the dialog gives the first mistake and its line.
 - A table may have only the sets' names. A notice then warns that no item has a column.
 - The dialog shows the sets with commas, `set` as the first heading, and any widths last.
+- Escape in the dialog is **Cancel**, and drops what was typed there.
 
 Each set is checked and exported as the layout would be with those names and widths. The layout's
 own names aren't a set. The verdict counts sets, and the tolerated error, **Find rings that fit**
 and the count of words in Courier cover them all. The side panel edits the layout's items, for all
-sets. A column follows its item through renaming and moving, and goes when the item is removed.
+sets. A column follows its item through renaming and moving. Removing an item removes its column
+without asking.
 
 The sets are listed under the drawing, with those that have a problem in red. Choose one to show it.
 During a drag the verdict is only for that set, and says so. All are checked when you let go.
@@ -130,13 +132,16 @@ sets**, is one step for Undo. A file with invalid sets isn't opened.
 
 - The page never measures a word, since a layout has to export the same pixels on every computer.
   One that's counted in Courier may be wider in another font or script, and so hide an overlap.
+- A word that's only a pixel high has a font size of 0.
+- **Find rings that fit** scales empty rings too, so one may stop it.
 - Rotations move items through the positions on all the rings, in one order. They don't balance
   which items are neighbors.
 - There's no separate CSV for spreadsheets, which may take a name such as `-ing` or `=` for a
   formula. Import the names as text.
 - In a table, a second heading line that starts with another word than `set` is taken for a set.
 - Notices that go by themselves show at the top of the window while a dialog is open. On a phone,
-  two at once cover the **Equal regions** switch until one goes.
+  two at once cover the **Equal regions** switch until one goes. In a browser without CSS anchor
+  positioning, one may also cover a refusal.
 - A required field that's left blank goes back to its value without a notice.
 - Labels with look-alike letters from two alphabets, such as a Latin and a Cyrillic A, may read the
   same.
@@ -171,8 +176,8 @@ reads back as the integer that was worked out, and that a region contains its it
 is only tested: a separate model traces single lines of sight, none of which may land outside the
 region on any generated equipment. On one screen, some also have to come near each edge.
 
-**A word is at least as wide as the width that you entered.** If the word has a column in the table
-of sets, only the table's widths count, and not the one in the side panel. It's proved that:
+**A word is at least as wide as the width that you entered.** For a word with a column, that's the
+table's width. It's proved that:
 
 - In every rotation, the word's rectangle has that width, scaled to its `font_px` and rounded up.
   regions.csv and regions.json give that rectangle, and the margin is grown around it.
@@ -223,8 +228,12 @@ That positions are numbered ring by ring, and clockwise from the top, is only te
 - Every column belongs to an item. Renaming or moving an item leaves the table's cells as they are,
   and removing one removes just its column.
 
-Loading the table is only tested, and so is writing it back for the dialog. Sets from a file or the
-browser's storage are checked at run time.
+Sets from a file or the browser's storage are checked at run time.
+
+**A table is refused whole, with its line and a true reason, or gives exactly one set for each line
+under its headings that isn't empty.** This is only tested: on tables that are headed and joined in
+different ways, on every two short rows of quotes and separators, and with invisible characters in
+each place that a cell can be. Writing the table back for the dialog is only tested too.
 
 **The lists are balanced.** It's proved that across the lists each set has each rotation exactly
 once, and that within a list a role takes every position equally often, give or take one. It's also
@@ -243,9 +252,11 @@ tested.
 **A layout has up to 24 items and 6 rings.** It's proved that no edit breaks this. A layout that's
 opened, or read from the browser's storage, is checked at run time, and so is each entry's range.
 
-**A layout that was saved or stored before still opens, and exports the same files.** This is only
-tested, against the files that the earlier version wrote for one layout. `stet check` also compares
-the saved types with those in saved/.
+**A layout that was saved or stored before still opens, and exports the same files.** That holds
+even if it has a set named `set`, or a cell that has a line break or looks empty, though its table
+has to be mended before it loads as those sets again. This is only tested, against the files that
+earlier versions wrote for four layouts. `stet check` also compares the saved types with those in
+saved/.
 
 ## The code
 
@@ -257,7 +268,7 @@ the saved types with those in saved/.
 - `site/src/views/` draws it.
 
 The page uses Stet's look, data_table, code_view, undo, uploads, icons, dialog, menus, tabs, toasts,
-tooltips and shortcuts. It leaves out these parts that might have fitted:
+notices, tooltips and shortcuts. It leaves out these parts that might have fitted:
 
 - zoomable, since a drag on the drawing moves an item, and the whole screen should stay in sight.
 - sortable, since the items' order comes from their directions on the rings.
