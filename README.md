@@ -142,6 +142,8 @@ sets**, is one step for Undo. A file with invalid sets isn't opened.
 - Notices that go by themselves show at the top of the window while a dialog is open. On a phone,
   two at once cover the **Equal regions** switch until one goes. In a browser without CSS anchor
   positioning, one may also cover a refusal.
+- The notice that your changes couldn't be saved may cover an open dialog's buttons until you
+  dismiss it.
 - A required field that's left blank goes back to its value without a notice.
 - Labels with look-alike letters from two alphabets, such as a Latin and a Cyrillic A, may read the
   same.
