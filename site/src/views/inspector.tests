@@ -1,7 +1,7 @@
 import json
 import test_tabs { BrowserTab, css, open_tab }
 import ../page_helpers { enter, exports_of, open_design, open_file, rect_of }
-import ../rules/helpers { woman_and_hammer }
+import ../rules/helpers { four_words, woman_and_hammer }
 
 with test_tabs
 
@@ -134,4 +134,16 @@ test "the advice goes by the entered widths, and keeps them" {
   tab.click("Find rings that fit")
   expect verdict(tab) == ["Every item can be told apart, in every rotation"]
   expect tab.value("Radius °") == "7.9" and tab.value(width_field) == "395"
+}
+
+test "a word that's a pixel high has a font size of 0, and is still a pixel wide" {
+  set_time_limit(2m)
+  tab = open_design(four_words())
+  tab.click("Edit target")
+  enter(tab, "Line height px", "1")
+  expect exports_of(tab)[0].lines()[2]
+    == "1,1,target,target,word,1133,365,1136,366,1072,301,1200,427,0,6.00,0.07,0.02,false,"
+  enter(tab, width_field, "300")
+  expect exports_of(tab)[0].lines()[2]
+    == "1,1,target,target,word,1134,365,1135,366,1073,301,1199,427,0,6.00,0.02,0.02,false,"
 }

@@ -308,3 +308,15 @@ test "keys and stray clicks in the dialog lose neither the text nor the selected
   tab.pointer_up()
   expect tab.value("Table of sets") == "set" and tab.count(css(".item-chip")) == 4
 }
+
+test "Escape closes the dialog and drops what was typed, and the item stays selected" {
+  tab = open_design(with_table(four_words(), "set,target\ns1,beaker"))
+  before = tab.stored(:local, "design")
+  tab.click("Edit cohort")
+  tab.click("Stimulus sets")
+  paste_table(tab, "set,rhyme")
+  tab.press("escape")
+  expect tab.count(css("dialog")) == 0 and tab.value("Name") == "cohort"
+  expect tab.stored(:local, "design") == before
+  expect shown_table(tab) == "set,target\ns1,beaker\n"
+}

@@ -1,6 +1,6 @@
 import test_tabs { BrowserTab, css, open_blank_tab, open_tab }
-import ../page_helpers { enter, open_two_boxes }
-import ../rules/helpers { bench, with_table }
+import ../page_helpers { enter, open_design, open_file, open_two_boxes }
+import ../rules/helpers { bench, four_words, with_table }
 import ../rules/item { max_items, usual_word }
 
 with test_tabs
@@ -46,6 +46,17 @@ test "a saved file opens in another browser" {
   other.add_file("layout.json", "application/json", tab.downloads()[0].body)
   other.type(css("input[type=file]"), "layout.json")
   expect other.value("Radius °") == "9.5"
+}
+
+test "a file with the same layout opens unasked, at its first set and rotation" {
+  tab = open_design(with_table(four_words(), "set,target\ns1,beaker\ns2,candle"))
+  tab.click("Save")
+  for choice in ["s2", "Rotation 3", "Edit rhyme"] { tab.click(choice) }
+
+  expect tab.is_checked("s2") and tab.texts(css("[aria-pressed=true]")) == ["Rotation 3", "rhyme"]
+  open_file(tab, "layout.json", tab.downloads()[0].text())
+  expect tab.count(css("dialog")) == 0 and tab.is_visible("Opened layout.json.")
+  expect tab.is_checked("s1") and tab.texts(css("[aria-pressed=true]")) == ["Rotation 1"]
 }
 
 test "a file that isn't a layout changes nothing" {

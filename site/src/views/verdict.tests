@@ -1,6 +1,6 @@
-import test_tabs { css, open_tab }
-import ../page_helpers { enter, open_design, open_two_boxes, rect_of }
-import ../rules/helpers { beaker_to_ox, with_equal_regions }
+import test_tabs { css, in_row, open_tab }
+import ../page_helpers { enter, exports_of, open_design, open_two_boxes, rect_of }
+import ../rules/helpers { beaker_to_ox, four_words, with_equal_regions }
 
 with test_tabs
 
@@ -113,4 +113,68 @@ test "an overlap of equal regions is shown with its cause, and can be mended" {
   tab.click("Find rings that fit")
   expect tab.is_visible("It fits at 5.7°.") and tab.is_visible("Equal region")
   expect tab.count(css(".faulty")) == 0
+}
+
+test "the README's example runs as it's shown" {
+  set_time_limit(2m)
+  tab = open_tab("/")
+  expect tab.texts(css(".verdict strong")) == ["Looks could be confused in 4 of 6 rotations"]
+  tab.click("Find rings that fit")
+  expect tab.is_visible("It fits at 9.1°.")
+  expect tab.is_visible("The regions stay apart for a tracker error of up to 0.53°.")
+
+  lines = exports_of(tab)[0].lines().map(line => Text(line))
+  expect lines.size == 43
+  expect lines[2..4] == [
+    "1,1,candle,candle,box,1065,130,1232,298,1005,58,1300,362,,9.11,4.01,4.01,false,",
+    "1,2,candy,candy,word,1259,509,1414,571,1194,449,1488,631,51,9.10,3.68,1.49,false,",
+  ]
+}
+
+test "an empty ring is scaled too, so a wide one stops the repair until it's removed" {
+  tab = open_tab("/")
+  tab.click("Add a ring")
+  expect tab.value(in_row("Ring 2", "Radius °")) == "11.5"
+  tab.click("Find rings that fit")
+  expect tab.is_visible("It fits at 9.1° and 13.9°.")
+
+  tab.click("Undo")
+  enter(tab, in_row("Ring 2", "Radius °"), "45")
+  tab.click("Find rings that fit")
+  expect tab.is_visible(
+    "Scaling the rings doesn't clear this. Try smaller or fewer items, or a steadier head."
+  )
+  expect tab.texts(css(".verdict strong")) == ["Looks could be confused in 4 of 6 rotations"]
+
+  tab.click("Remove ring")
+  tab.click("Find rings that fit")
+  expect tab.is_visible("It fits at 9.1°.")
+}
+
+test "two words in one place cover each other, and the repair spaces them evenly" {
+  var design = four_words()
+  design.add_ring(12)
+  tab = open_design(design)
+  tab.click("Edit cohort")
+  enter(tab, "Clockwise from top °", "45")
+  expect tab.texts(css(".problems li div span"))[0]
+    == "target in position 1 could be confused with cohort in position 2"
+  expect tab.texts(css(".problems .badge"))[0] == "They cover each other"
+
+  tab.click("Find rings that fit")
+  expect tab.is_visible("It fits at 6.0° and 12.0°, with the items spaced evenly.")
+  expect tab.value("Clockwise from top °") == "135.0"
+  expect tab.is_visible("The regions stay apart for a tracker error of up to 0.61°.")
+}
+
+test "a cross that's off the screen is named and exported, and no rings mend it" {
+  set_time_limit(2m)
+  tab = open_design(four_words())
+  enter(tab, "Right of center °", "25")
+  expect tab.texts(css(".verdict strong")) == ["Something runs off the screen in 4 of 4 rotations"]
+  expect tab.texts(css(".problems li"))[0] == "start cross runs off the screen"
+  tab.click("Find rings that fit")
+  expect tab.has_text(css(".toast"), "doesn't clear this")
+  expect exports_of(tab)[0].lines()[1]
+    == "1,0,start cross,+,cross,2043,529,2068,552,1951,468,2167,613,,0.00,0.50,0.51,true,"
 }

@@ -1,0 +1,19 @@
+import test_tabs { css, open_tab }
+
+with test_tabs
+
+test "the keys remove an item, undo and redo that, and deselect" {
+  tab = open_tab("/")
+  tab.click("Edit pear")
+  for (keys, count) in [("delete", 5), ("ctrl+z", 6), ("ctrl+shift+z", 5)] {
+    tab.press(keys)
+    expect tab.count(css(".item-chip")) == count
+  }
+
+  tab.click("Edit lamp")
+  expect tab.is_visible("Name")
+  tab.press("escape")
+  expect not tab.is_visible("Name")
+  tab.press("delete")
+  expect tab.count(css(".item-chip")) == 5
+}
