@@ -192,6 +192,17 @@ pub fn Design.remove_sets(edit self) { @sets = none }
 // is its own.
 pub fn Design.variant_count(self) -> Size { @sets?.names.size else 1 }
 
+pub fn Design.set_name(self, index: Size) -> Text? {
+  require index < @variant_count()
+  claim match @sets {
+    some(sets) => result == Text(sets.names[index])
+    none => result is none
+  }
+
+  sets = try @sets
+  sets.names[index]
+}
+
 pub fn Design.variant(self, index: Size) -> Design {
   require index < @variant_count()
   claim never panics

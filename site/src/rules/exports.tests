@@ -1,5 +1,7 @@
+import json { Json }
 import ./helpers { Sketch, bench, sketched, with_width }
 import ./item { Name, Place, WordWidth, usual_word }
+import ./setup { Setup }
 
 data Row is csv.Csv {
   rotation: Int,

@@ -137,21 +137,26 @@ proof fn counts_one_rotation(
   }
 }
 
-// A set has the rows that the layout would have with its names and widths, and their roles.
+// A set has the rows that the layout would have with its names and widths, and their roles. A
+// design without sets has just its own rows.
 pub fn rows_in_set(design: Design, set: Size) -> List<List<Measurement>> {
   require set < design.variant_count()
   spec count = design.items.size
   claim result.size == count and every rows in result { rows.size == count + 1 }
-  claim every index, rows in result {
-    every position, row in rows {
-      row.role == roles_by_rotation(design)[index][position]
-        and row == Measurement {
-          ..rows_by_rotation(design.variant(set))[index][position],
-          role: row.role,
-        }
+  claim if design.sets is none { result == rows_by_rotation(design) }
+  claim if design.sets is not none {
+    every index, rows in result {
+      every position, row in rows {
+        row.role == roles_by_rotation(design)[index][position]
+          and row == Measurement {
+            ..rows_by_rotation(design.variant(set))[index][position],
+            role: row.role,
+          }
+      }
     }
   }
 
+  if design.sets is none { return rows_by_rotation(design) }
   (all, roles) = (rows_by_rotation(design.variant(set)), roles_by_rotation(design))
   List.filled_by(all.size, index => with_roles(all[index], roles[index]))
 }

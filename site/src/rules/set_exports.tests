@@ -1,9 +1,12 @@
 import csv
+import json
+import ./design { Design }
 import ./exports { Export }
 import ./helpers {
   Sketch, five_sets, five_sets_with_tabs, four_words, sketched, with_table, with_width,
 }
 import ./item { Item, Name, WordWidth }
+import ./setup { Setup }
 
 fn study() -> Design { with_table(four_words(), five_sets) }
 
