@@ -98,7 +98,7 @@ pub proof fn equal_regions_lose_no_pixel(off: Design, on: Design, index: Size, p
   spec before = rows_by_rotation(off)[index][position]
   spec after = rows_by_rotation(on)[index][position]
   claim after.stimulus == before.stimulus and after.font_px == before.font_px
-  claim before.region == margin.region_around(off.setup, before.stimulus)
+  claim before.region == margin.shifted_around(off.setup, before.stimulus)
   claim after.region.covers(before.region)
   claim if position == 0 { after.region == before.region }
 

@@ -93,7 +93,7 @@ pub spec fn is_in_place(target: Target, design: Design) -> Bool {
     none => cross.body_at(design.setup, design.start_point(), "")
   }
 
-  target.body == body and target.shifted == margin.region_around(design.setup, body)
+  target.body == body and target.shifted == margin.shifted_around(design.setup, body)
 }
 
 // A region is just its target's margin, unless the design asks for equal ones.
@@ -165,7 +165,7 @@ fn with_margins(setup: Setup, take item: Item?, body: Rect) -> Target {
   proved require is_wide_enough(body, item)
 
   still = margin.reported_from(setup, body, Head {})
-  shifted = margin.region_around(setup, body)
+  shifted = margin.shifted_around(setup, body)
   Target { item, body, still, shifted, region: shifted }
 }
 

@@ -4,7 +4,7 @@ import math { pi }
 import ./pixels { Rect }
 import ./setup { Point, Setup }
 
-// A cone that grazes the screen has no edge on it, so its region is cut off at this many pixels.
+// A cone that grazes the screen has no edge on it, so its margin is cut off at this many pixels.
 const far_away = 1_000_000_000
 
 // An edge that's a hair past a whole pixel is only floating point's rounding.
@@ -13,17 +13,18 @@ const hair = 1e-6
 // How far the eye has moved since calibration, in centimeters.
 pub data Head { right: F64 = 0.0, down: F64 = 0.0, back: F64 = 0.0 }
 
-// Returns `body` with its margin, which takes in all the places where a look at it may be reported.
-pub fn region_around(setup: Setup, body: Rect) -> Rect {
+// Returns `body` with its margin, which takes in all the places where a look at it may be reported,
+// however the head shifts.
+pub fn shifted_around(setup: Setup, body: Rect) -> Rect {
   claim result.covers(body) and result.covers(reported_from(setup, body, Head {}))
 
-  var region = body.joined(reported_from(setup, body, Head {}))
-  for head in extreme_heads(setup) { region = region.joined(reported_from(setup, body, head)) }
+  var shifted = body.joined(reported_from(setup, body, Head {}))
+  for head in extreme_heads(setup) { shifted = shifted.joined(reported_from(setup, body, head)) }
 
-  region
+  shifted
 }
 
-// The head moves in a box, and each edge of a region reaches farthest from one of its corners.
+// The head moves in a box, and each edge of a margin reaches farthest from one of its corners.
 fn extreme_heads(setup: Setup) -> List<Head> {
   (sideways, lean) = (F64(setup.sideways_cm), F64(setup.lean_cm))
   var heads = List<Head>()

@@ -8,41 +8,41 @@ type Hundredths = Int where 0 <= it <= 300
 const centered = Rect { left: 900, top: 500, right: 1100, bottom: 700 }
 const at_edge = Rect { left: 1800, top: 500, right: 2000, bottom: 700 }
 
-expect region_around(bench, at_edge) == at_edge
+expect shifted_around(bench, at_edge) == at_edge
 
 test "a degree of error takes more pixels at the edge of the screen" {
   setup = Setup { ..bench, error_degrees: 1 }
 
   // 2000 tan(atan(0.05) + 1°) is 135.03, and 2000 tan(atan(0.5) + 1°) is 1044.02.
-  expect region_around(setup, centered) == Rect { left: 864, top: 464, right: 1136, bottom: 736 }
-  expect region_around(setup, at_edge).right == 2045
+  expect shifted_around(setup, centered) == Rect { left: 864, top: 464, right: 1136, bottom: 736 }
+  expect shifted_around(setup, at_edge).right == 2045
 }
 
 test "a sideways shift moves every report as far, unless the tracker follows the head" {
   setup = Setup { ..bench, sideways_cm: 1 }
-  expect region_around(setup, at_edge) == Rect { left: 1760, top: 460, right: 2040, bottom: 740 }
+  expect shifted_around(setup, at_edge) == Rect { left: 1760, top: 460, right: 2040, bottom: 740 }
   expect reported_from(setup, at_edge, Head { right: 1.0 }).left == 1760
-  expect region_around(Setup { ..setup, follows_head: true }, at_edge) == at_edge
+  expect shifted_around(Setup { ..setup, follows_head: true }, at_edge) == at_edge
 }
 
 test "where pixels are twice as wide, a margin takes half as many across" {
   // This is the same 5 cm square as `centered`, whose margin ends 135.03 / 40 cm from the center.
   square = Rect { left: 450, top: 500, right: 550, bottom: 700 }
-  expect region_around(Setup { ..stretched, error_degrees: 1 }, square)
+  expect shifted_around(Setup { ..stretched, error_degrees: 1 }, square)
     == Rect { left: 432, top: 464, right: 568, bottom: 736 }
-  expect region_around(Setup { ..stretched, sideways_cm: 1 }, square)
+  expect shifted_around(Setup { ..stretched, sideways_cm: 1 }, square)
     == Rect { left: 430, top: 460, right: 570, bottom: 740 }
 }
 
 test "leaning in pushes reports outward, and leaning back pulls them in" {
   // These are 50 / 60 and 50 / 40 of the way from the center.
-  region = region_around(Setup { ..bench, lean_cm: 10 }, at_edge)
-  expect region == Rect { left: 1666, top: 475, right: 2250, bottom: 725 }
+  shifted = shifted_around(Setup { ..bench, lean_cm: 10 }, at_edge)
+  expect shifted == Rect { left: 1666, top: 475, right: 2250, bottom: 725 }
 }
 
 test "a look that grazes the screen has a margin without end" {
   setup = Setup { ..bench, width_cm: 1000, distance_cm: 20, error_degrees: 10 }
-  expect region_around(setup, at_edge).right == far_away
+  expect shifted_around(setup, at_edge).right == far_away
 }
 
 // A plain model of one report. It follows a single line from the eye, which is off by the tracker's
@@ -95,12 +95,12 @@ fn reports_of_corners(scene: Scene, head: Head) -> List<(F64, F64)> {
   reports
 }
 
-test "no report falls outside the region" (scene: Scene, at: (Percent, Percent, Percent)) {
-  region = region_around(scene.setup(), scene.body())
+test "no report falls outside the margin" (scene: Scene, at: (Percent, Percent, Percent)) {
+  shifted = shifted_around(scene.setup(), scene.body())
   head = Head { right: F64(at.0) / 10.0, down: F64(at.1) / 10.0, back: F64(at.2) / 10.0 }
   for (x, y) in reports_of_corners(scene, head) {
-    expect F64(region.left) - 1e-5 <= x <= F64(region.right) + 1e-5
-    expect F64(region.top) - 1e-5 <= y <= F64(region.bottom) + 1e-5
+    expect F64(shifted.left) - 1e-5 <= x <= F64(shifted.right) + 1e-5
+    expect F64(shifted.top) - 1e-5 <= y <= F64(shifted.bottom) + 1e-5
   }
 }
 
@@ -108,7 +108,7 @@ fn between(from: Int, to: Int, at: Percent) -> F64 {
   F64(from) + F64(to - from) * F64(at + 100) / 200.0
 }
 
-test "on any equipment, a look at any part of an item is reported in its region" (
+test "on any equipment, a look at any part of an item is reported in its margin" (
   setup: Setup,
   corner: (Percent, Percent),
   size: (Pixels, Pixels),
@@ -124,29 +124,29 @@ test "on any equipment, a look at any part of an item is reported in its region"
     back: F64(setup.lean_cm) * F64(at.2) / 100.0,
   }
 
-  region = region_around(setup, body)
+  shifted = shifted_around(setup, body)
   for turn in 0..360 by 3 {
     (x, y) = traced(setup, pixel, head, F64(turn).to_radians()) else continue
     if max(x.abs(), y.abs()) > F64(far_away) { continue }
-    expect F64(region.left) - 1e-5 <= x <= F64(region.right) + 1e-5
-    expect F64(region.top) - 1e-5 <= y <= F64(region.bottom) + 1e-5
+    expect F64(shifted.left) - 1e-5 <= x <= F64(shifted.right) + 1e-5
+    expect F64(shifted.top) - 1e-5 <= y <= F64(shifted.bottom) + 1e-5
   }
 }
 
-test "some report comes near each edge of the region" (scene: Scene) {
-  region = region_around(scene.setup(), scene.body())
+test "some report comes near each edge of the margin" (scene: Scene) {
+  shifted = shifted_around(scene.setup(), scene.body())
   reports = extreme_heads(scene.setup()).flat_map(head => reports_of_corners(scene, head))
 
   // One pixel is for rounding outward, and the rest for the directions that aren't tried.
-  expect reports.any(((x, _)) => x < F64(region.left) + 1.2)
-  expect reports.any(((x, _)) => x > F64(region.right) - 1.2)
-  expect reports.any(((_, y)) => y < F64(region.top) + 1.2)
-  expect reports.any(((_, y)) => y > F64(region.bottom) - 1.2)
+  expect reports.any(((x, _)) => x < F64(shifted.left) + 1.2)
+  expect reports.any(((x, _)) => x > F64(shifted.right) - 1.2)
+  expect reports.any(((_, y)) => y < F64(shifted.top) + 1.2)
+  expect reports.any(((_, y)) => y > F64(shifted.bottom) - 1.2)
 }
 
 // The search for the error that a layout tolerates relies on this.
-test "on any screen, a region never shrinks as the error grows" (setup: Setup, scene: Scene) {
+test "on any screen, a margin never shrinks as the error grows" (setup: Setup, scene: Scene) {
   less = Setup { ..setup, error_degrees: min(setup.error_degrees, scene.setup().error_degrees) }
   more = Setup { ..setup, error_degrees: max(setup.error_degrees, scene.setup().error_degrees) }
-  expect region_around(more, scene.body()).covers(region_around(less, scene.body()))
+  expect shifted_around(more, scene.body()).covers(shifted_around(less, scene.body()))
 }

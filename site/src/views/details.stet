@@ -44,7 +44,7 @@ view Sizes() {
     column("eccentricity_deg", "From start"),
     column("width_deg", "Degrees"),
     column("pixels", "Pixels", numeric: true, has_data: false),
-    column("with_margin", @region_heading, numeric: true, has_data: false),
+    column("region_size", @region_heading, numeric: true, has_data: false),
   ]
   live rows = measurements(editor.design, editor.shown)
   live table = data_table.table(@rows, row => "{row.position}", @columns)
@@ -55,7 +55,7 @@ view Sizes() {
         "eccentricity_deg" => "{row.eccentricity_deg}°"
         "width_deg" => "{row.width_deg}° × {row.height_deg}°"
         "pixels" => "{row.stimulus.width()} × {row.stimulus.height()}"
-        "with_margin" => "{row.region.width()} × {row.region.height()}"
+        "region_size" => "{row.region.width()} × {row.region.height()}"
         else => "{@table.cell_text(row, field)}"
       }
     }

@@ -40,7 +40,7 @@ test "a box that's changed to pixels keeps them wherever it goes" {
 test "the starting point goes up when it's told to" {
   tab = open_bench()
   enter(tab, "Above center °", "10")
-  expect rect_of(tab, "#stage .region:nth-of-type(1)") == "991 238 18 18"
+  expect rect_of(tab, "#stage .shifted:nth-of-type(1)") == "991 238 18 18"
 }
 
 test "a name that's left half typed goes to its own item, and a blank one is turned down" {

@@ -3,7 +3,7 @@ import ../page_helpers { click_slowly, enter, open_bench, rect_of }
 
 with test_tabs
 
-const cross_region = "#stage .region:nth-of-type(1)"
+const cross_margin = "#stage .shifted:nth-of-type(1)"
 
 test "the screen is measured in degrees, and remembered" {
   tab = open_tab("/")
@@ -29,22 +29,22 @@ test "one click keeps a width that brings a warning, and flips the switch below 
 
 test "each source of error widens the margin that's drawn" {
   tab = open_bench()
-  expect rect_of(tab, cross_region) == "992 592 17 17"
+  expect rect_of(tab, cross_margin) == "992 592 17 17"
 
   // A degree is 34.9 pixels here, and a centimeter is 40.
   enter(tab, "Error, in any direction °", "1")
-  expect rect_of(tab, cross_region) == "957 557 87 87"
+  expect rect_of(tab, cross_margin) == "957 557 87 87"
   enter(tab, "Side, up or down cm", "0.5")
-  expect rect_of(tab, cross_region) == "937 537 127 127"
+  expect rect_of(tab, cross_margin) == "937 537 127 127"
   expect rect_of(tab, "#stage .still:nth-of-type(2)") == "957 557 87 87"
 
   // From 40 cm, the 28 and 29 pixels to the cross's edges are reported as 35 and 36.25.
   enter(tab, "Nearer or farther cm", "10")
-  expect rect_of(tab, cross_region) == "930 530 142 142"
+  expect rect_of(tab, cross_margin) == "930 530 142 142"
 
   // Now only the error is left, and from 60 cm that's 41.9 pixels.
   tab.click("Corrects for head shifts")
-  expect rect_of(tab, cross_region) == "950 550 101 101"
+  expect rect_of(tab, cross_margin) == "950 550 101 101"
 }
 
 test "an entry that can't be right is turned down" {

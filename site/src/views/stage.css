@@ -22,7 +22,7 @@ text { text-anchor: middle; dominant-baseline: central }
 
 .grid line { stroke: var(--ink); stroke-opacity: 0.08 }
 .grid text { fill: var(--ink); fill-opacity: 0.6; font-size: 0.9em }
-.grid, .equal, .region, .still, .position { pointer-events: none }
+.grid, .region, .shifted, .still, .position { pointer-events: none }
 
 .ring, .cross, .stimulus { cursor: grab }
 .locked .stimulus { cursor: pointer }
@@ -33,8 +33,9 @@ text { text-anchor: middle; dominant-baseline: central }
 .cross circle { fill: transparent }
 .cross line { stroke: var(--ink); stroke-width: 2 }
 
-.equal { fill: none; stroke: var(--margin); stroke-width: 1.5 }
-.region { fill: var(--margin); fill-opacity: 0.1; stroke: var(--margin); stroke-opacity: 0.6 }
+/* These are a Target's rectangles. Its region is drawn only while it may differ from `shifted`. */
+.region { fill: none; stroke: var(--margin); stroke-width: 1.5 }
+.shifted { fill: var(--margin); fill-opacity: 0.1; stroke: var(--margin); stroke-opacity: 0.6 }
 .still { fill: var(--margin); fill-opacity: 0.22 }
 .body { fill: var(--tint); stroke: var(--tint); stroke-width: 1.5 }
 .selected .body { stroke: var(--ink); stroke-width: 3 }
@@ -49,6 +50,6 @@ text.word { fill: var(--ink); font-family: "Courier New", "Liberation Mono", mon
 .legend .readout { flex: 1 0 17rem; justify-content: end; font-variant-numeric: tabular-nums }
 .legend span { width: 0.8rem; height: 0.8rem; border-radius: 2px }
 .key-still { background: color-mix(in srgb, var(--margin) 35%, var(--screen)) }
-.key-region { background: color-mix(in srgb, var(--margin) 10%, var(--screen)); border: 1px solid var(--margin) }
-.key-equal { border: 2px solid var(--margin) }
+.key-shifted { background: color-mix(in srgb, var(--margin) 10%, var(--screen)); border: 1px solid var(--margin) }
+.key-region { border: 2px solid var(--margin) }
 .key-overlap { background: var(--clash) }

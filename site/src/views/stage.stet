@@ -33,9 +33,9 @@ pub view Stage() {
       <Grid/>
       for position, target in editor.shown.targets key position {
         if editor.design.equal_regions and target.item is not none {
-          <Area class="equal" area={target.region}/>
+          <Area class="region" area={target.region}/>
         }
-        <Area class="region" area={target.shifted}/>
+        <Area class="shifted" area={target.shifted}/>
         <Area class="still" area={target.still}/>
       }
       for index, radius in editor.design.rings key index {
@@ -152,8 +152,8 @@ view PositionNumber(position: Int, body: Rect) {
 pub view Legend() {
   <ul class="legend">
     <li><span class="key-still"></span>"Tracker error"</li>
-    <li><span class="key-region"></span>"With head shift"</li>
-    if editor.design.equal_regions { <li><span class="key-equal"></span>"Equal region"</li> }
+    <li><span class="key-shifted"></span>"With head shift"</li>
+    if editor.design.equal_regions { <li><span class="key-region"></span>"Equal region"</li> }
     <li><span class="key-overlap"></span>"Could be either"</li>
     <li class="readout muted"><Readout/></li>
   </ul>

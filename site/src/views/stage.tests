@@ -39,10 +39,10 @@ test "each thumbnail shows its own overlaps" {
 test "an equal region is outlined around its margin, and only while they're on" {
   is_on = each(false, true)
   tab = open_design(if is_on { with_equal_regions(beaker_to_ox(9)) } else { beaker_to_ox(9) })
-  expect rect_of(tab, "#stage .region[x='599']") == "599 179 191 191"
+  expect rect_of(tab, "#stage .shifted[x='599']") == "599 179 191 191"
   expect tab.is_visible("Equal region") == is_on
-  expect tab.count(css("#stage .equal")) == if is_on { 4 } else { 0 }
+  expect tab.count(css("#stage .region")) == if is_on { 4 } else { 0 }
   if is_on {
-    expect rect_of(tab, "#stage .equal[x='524']") == "524 179 342 191"
+    expect rect_of(tab, "#stage .region[x='524']") == "524 179 342 191"
   }
 }
