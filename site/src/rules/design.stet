@@ -2,7 +2,7 @@
 // stimulus sets and whether the items' regions are made equal.
 import json { Json }
 import ./item { Direction, Item, ItemId, Name, Place, Shape, direction_near, max_items }
-import ./label { item_label }
+import ./label { are_namesakes, item_label }
 import ./sets { Sets }
 import ./setup { Point, Setup }
 import ./sight
@@ -85,9 +85,10 @@ pub fn Design.point_of(self, place: Place) -> Point {
 
 pub fn Design.find(self, id: Int) -> Item? { @items.first_where(item => item.id == id) }
 
-// An item's role is its label in the layout itself, whatever a set calls it.
+// An item's role is its label in the layout itself, whatever a set calls it. For its label in a
+// set, see `Layout.label`.
 pub fn Design.role_of(self, item: Item) -> Text {
-  item_label(item, @items.any(other => other.name == item.name and other.id != item.id))
+  item_label(item, @items.any(other => are_namesakes(other, item)))
 }
 
 // Returns a ring's items, clockwise from the top.

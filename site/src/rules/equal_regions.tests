@@ -51,7 +51,7 @@ fn regions_in_json(rotation: json.Node) -> List<Text> {
 }
 
 fn first_in_json(design: Design) -> List<Text> {
-  regions_in_json(json.parse(Export.everything.contents(design)).at("rotations").item(0))
+  regions_in_json(json.parse(Export.regions_json.contents(design)).at("rotations").item(0))
 }
 
 test "four words get the region of the widest, in both files" {
@@ -112,7 +112,7 @@ test "each set has its own size" {
   expect item_sizes(rows[20..]) == List.filled(16, (355, 191))
   expect rows[22].text() == "ham 1049 710 1404 901"
 
-  report = json.parse(Export.everything.contents(study))
+  report = json.parse(Export.regions_json.contents(study))
   expect regions_in_json(report.at("sets").item(1).at("rotations").item(0))
     == rows[20..25].map(row => row.text())
 }
@@ -147,7 +147,7 @@ test "an overlap that only the grown regions have is in every file" {
   expect exported(on)[..5].map(row => row.overlaps_with)
     == ["", "ox", "speaker", "beetle", "beaker"]
 
-  ox = json.parse(Export.everything.contents(on)).at("rotations").item(0).at("targets").item(4)
+  ox = json.parse(Export.regions_json.contents(on)).at("rotations").item(0).at("targets").item(4)
   expect ox.at("overlaps_with").decode<List<Text>>() == ["beaker"]
 
   both = ",beetle & speaker; beaker & ox,"

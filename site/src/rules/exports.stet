@@ -11,7 +11,7 @@ pub table Export | label: Str   | file_name: Str {
   regions        | "Regions"    | "regions.csv"
   trials         | "Trial list" | "trials.csv"
   lists          | "Lists"      | "lists.csv"
-  everything     | "JSON"       | "regions.json"
+  regions_json   | "JSON"       | "regions.json"
 }
 
 pub fn offered(design: Design) -> List<Export> {
@@ -24,14 +24,14 @@ pub fn Export.contents(self, design: Design) -> Text {
     :regions => reads_as(result, region_table(design))
     :trials => reads_as(result, trial_table(design))
     :lists => reads_as(result, list_table(design))
-    :everything => json.means(result, report(design))
+    :regions_json => json.means(result, report(design))
   }
 
   match self {
     :regions => csv_text(region_table(design))
     :trials => csv_text(trial_table(design))
     :lists => csv_text(list_table(design))
-    :everything => json.pretty(json.encode(report(design)))
+    :regions_json => json.pretty(json.encode(report(design)))
   }
 }
 

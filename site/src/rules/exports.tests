@@ -198,7 +198,7 @@ fn cells_from_json(rotation: Int, target: json.Node) -> List<Text> {
 test "the JSON has the setup and every row of the CSV" (setup: Setup, sketches: [Sketch; 5]) {
   var design = sketched(setup, sketches)
   design.equal_regions = each(false, true)
-  file = json.parse(Export.everything.contents(design))
+  file = json.parse(Export.regions_json.contents(design))
   expect file.root().decode<WithSetup>().setup == setup
 
   var rows = List<List<Text>>()

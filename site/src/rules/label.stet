@@ -4,6 +4,10 @@ import ./item { Item }
 
 pub const cross_label = "start cross"
 
+// An item's name is shared if it has a namesake. `Design.role_of` looks for one among the layout's
+// own items, and `Layout.label` among those that a set shows.
+pub fn are_namesakes(a: Item, b: Item) -> Bool { a.name == b.name and a.id != b.id }
+
 // Items may share a name, as in a search display, and are then told apart by their numbers. The CSV
 // files put ";" and "&" between labels, so a label has neither.
 pub fn item_label(item: Item, is_name_shared: Bool) -> Text {

@@ -1,7 +1,7 @@
 // What's on the screen in each rotation, in pixels, and which of it could be confused.
 import ./design { Design }
 import ./item { Item, Shape }
-import ./label { cross_label, item_label }
+import ./label { are_namesakes, cross_label, item_label }
 import ./margin { Head }
 import ./pixels { Rect, is_padded }
 import ./rotation
@@ -226,6 +226,7 @@ pub fn cause(first: Target, second: Target) -> Cause {
   if first.shifted.overlaps(second.shifted) { :head_shift } else { :equal_regions }
 }
 
+// A label goes by the names that are shown. For one that no set changes, see `Design.role_of`.
 pub fn Layout.label(self, position: Int) -> Text {
   require 0 <= position < @targets.size
   claim never panics
@@ -236,7 +237,7 @@ pub fn Layout.label(self, position: Int) -> Text {
 }
 
 fn Layout.has_namesake(self, item: Item) -> Bool {
-  @targets.any(other => other.item?.name == item.name and other.item?.id != item.id)
+  @targets.any(target => target.item is some(other) and are_namesakes(other, item))
 }
 
 // A label stands for just one target.

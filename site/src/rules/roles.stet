@@ -1,11 +1,11 @@
 // Which item is in each position, by its role. That's the same in every set, whatever the names.
 import ./design { Design }
-import ./full_set { label_in, rows_by_rotation }
 import ./item { Item }
 import ./label { cross_label, labels_differ }
 import ./lists { is_balanced, rotation_lists }
 import ./measurement { Measurement }
 import ./rotation
+import ./rotation_rows { label_in, rows_by_rotation }
 
 // Each rotation's roles are listed by position, so the cross's is first.
 pub fn roles_by_rotation(design: Design) -> List<List<Text>> {

@@ -40,7 +40,7 @@ test "trials.csv has the set first and the roles last" {
 }
 
 test "regions.json has each set's rotations, with the rectangles and roles of regions.csv" {
-  file = json.parse(Export.everything.contents(study()))
+  file = json.parse(Export.regions_json.contents(study()))
   expect not file.at("rotations").has_value() and file.at("setup").at("width_px").int() == 1920
 
   var found = List<List<Text>>()

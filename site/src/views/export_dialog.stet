@@ -11,7 +11,7 @@ table summary(kind: Export) -> Str {
   :regions    => "A row for each item in each rotation: where to draw it, and its region with the margin."
   :trials     => "A row for each rotation, with the name and label in each position. Use each row equally often."
   :lists      => "A list for each group of participants, with every set once. Across the lists, a set has each rotation once."
-  :everything => "The setup, and the same rectangles and measurements as in Regions."
+  :regions_json => "The setup, and the same rectangles and measurements as in Regions."
 }
 
 pub view ExportDialog(on.close) {

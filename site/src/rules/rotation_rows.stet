@@ -1,4 +1,4 @@
-// The rows for a full set of rotations, which regions.csv and regions.json are written from.
+// The rows of all the rotations, which regions.csv and regions.json are written from.
 import ./design { Design }
 import ./item { Item }
 import ./label { item_label }
