@@ -1,7 +1,7 @@
 import json
 import test_tabs { BrowserTab, css, open_blank_tab, wait }
 import ./rules/design { Design }
-import ./rules/helpers { bench, five_sets, four_words, with_table }
+import ./rules/helpers { bench, study }
 import ./rules/examples { Example }
 import ./rules/exports { Export }
 import ./rules/item { Place }
@@ -56,8 +56,7 @@ pub fn load_table(tab: BrowserTab, text: Str) {
   tab.click("Load table")
 }
 
-// The ticket's four words, with its five sets.
-pub fn open_study() -> BrowserTab { open_design(with_table(four_words(), five_sets)) }
+pub fn open_study() -> BrowserTab { open_design(study()) }
 
 // Returns the names in the drawing, by position.
 pub fn drawn_names(tab: BrowserTab) -> Text { tab.texts(css(".stimulus > text")).join("|") }

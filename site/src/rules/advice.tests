@@ -1,6 +1,6 @@
 import ./design { Radius, Start }
 import ./helpers {
-  Sketch, beaker_to_ox, bench, five_sets, four_words, sketched, with_equal_regions, with_table,
+  Sketch, beaker_to_ox, bench, four_words, sketched, study, with_equal_regions, with_table,
 }
 import ./item { Place, usual_box }
 import ./setup { Setup }
@@ -67,10 +67,9 @@ test "a repair clears every rotation, and only moves things" (a: Sketch, b: Sket
 
 test "the advice covers every set, and not the layout's own names" {
   expect tolerated_error(four_words()) == 0.61
-  study = with_table(four_words(), five_sets)
-  expect tolerated_error(study) == 0.06
-  mended = try repaired(study)
-  expect mended.rings[0] == 6.7 and mended.sets == study.sets and tolerated_error(mended) == 0.54
+  expect tolerated_error(study()) == 0.06
+  mended = try repaired(study())
+  expect mended.rings[0] == 6.7 and mended.sets == study().sets and tolerated_error(mended) == 0.54
 
   short = with_table(four_words(), "set,target,cohort,rhyme,unrelated\na,w,x,y,z")
   expect (try tolerated_error(short)) > 0.61
@@ -88,10 +87,10 @@ fn with_widths(widths: [Width]) -> Design {
 test "a study tolerates what its worst set does, wherever that is in the table" (
   widths: [Width; 4],
 ) {
-  study = with_widths(widths)
-  alone = study.variants().map(variant => tolerated_error(variant))
+  design = with_widths(widths)
+  alone = design.variants().map(variant => tolerated_error(variant))
   worst = if alone.has(none) { none } else { alone.filter_map(it => it).min().map(it => it) }
-  expect tolerated_error(study) == worst
+  expect tolerated_error(design) == worst
 }
 
 test "a study needs the rings that its widest word does" (widths: [Width; 4]) {
@@ -107,8 +106,7 @@ test "the advice is about the equal regions, while they're on" {
   expect repaired(off) == off and repaired(on) == with_equal_regions(beaker_to_ox(5.7))
   expect overlaps_at(with_equal_regions(beaker_to_ox(5.6)), 50)
 
-  study = with_table(with_equal_regions(four_words()), five_sets)
-  mended = try repaired(study)
+  mended = try repaired(with_equal_regions(study()))
   expect mended.equal_regions and mended.rings[0] > 6.7
   expect mended.variants().flat_map(layout.layouts).all(it => it.is_clear(Setup {}))
 }
@@ -138,10 +136,10 @@ test "equal regions that overlap at one error aren't said to tolerate the next" 
 
 test "a set whose regions overlap below another set's limit lowers the study's" {
   // The narrower word tolerates 0.32°. The wider overlaps at 0.31°, and is clear again at 0.32°.
-  design = with_equal_regions(beaker_to_ox(6.1))
-  study = with_table(design, "set,speaker,speaker width\na,wider,504\nb,narrower,502")
-  expect tolerated_error(study.variant(1)) == 0.32 and not overlaps_at(copy study, 32)
-  expect tolerated_error(study) == 0.3
+  table = "set,speaker,speaker width\na,wider,504\nb,narrower,502"
+  design = with_table(with_equal_regions(beaker_to_ox(6.1)), table)
+  expect tolerated_error(design.variant(1)) == 0.32 and not overlaps_at(copy design, 32)
+  expect tolerated_error(design) == 0.3
 }
 
 test "every error up to the tolerated one is safe" (

@@ -3,22 +3,11 @@ import csv
 import json
 import ./design { Design }
 import ./examples { Example }
+import ./export_helpers { Row, exported, lines_from_json, table_in }
 import ./exports { Export }
 import ./helpers { Sketch, beaker_to_ox, on_diagonals, sketched, with_equal_regions, with_table }
 import ./item { Place, Shape }
 import ./setup { Setup }
-
-data Row is csv.Csv {
-  rotation: Int,
-  position: Int,
-  name: Text,
-  region_left: Int,
-  region_top: Int,
-  region_right: Int,
-  region_bottom: Int,
-  off_screen: Bool,
-  overlaps_with: Text,
-}
 
 fn Row.size(self) -> (Int, Int) { (@region_right - @region_left, @region_bottom - @region_top) }
 
@@ -26,32 +15,12 @@ fn Row.text(self) -> Text {
   "{@name} {@region_left} {@region_top} {@region_right} {@region_bottom}"
 }
 
-fn exported(design: Design) -> List<Row> { csv.decode<Row>(Export.regions.contents(design), ',') }
-
 fn regions_in(design: Design, rotation: Int) -> List<Text> {
   exported(design).filter(row => row.rotation == rotation).map(row => row.text())
 }
 
 fn item_sizes(rows: [Row]) -> List<(Int, Int)> {
   rows.filter(row => row.position > 0).map(row => row.size())
-}
-
-fn regions_in_json(rotation: json.Node) -> List<Text> {
-  var regions = List<Text>()
-  for target in rotation.at("targets").items() {
-    var text = Text(target.at("name").text())
-    for edge in ["left", "top", "right", "bottom"] {
-      text.add(" {target.at("region").at(edge).int()}")
-    }
-
-    regions.push(text)
-  }
-
-  regions
-}
-
-fn first_in_json(design: Design) -> List<Text> {
-  regions_in_json(json.parse(Export.regions_json.contents(design)).at("rotations").item(0))
 }
 
 test "four words get the region of the widest, in both files" {
@@ -70,7 +39,10 @@ test "four words get the region of the widest, in both files" {
     "speaker 521 710 863 901",
     "ox 524 179 866 370",
   ]
-  expect first_in_json(off) == regions_in(off, 1) and first_in_json(on) == regions_in(on, 1)
+  for design in [off, on] {
+    expect lines_from_json(design) == table_in(:regions, design)[1..]
+  }
+
   expect item_sizes(exported(on)) == List.filled(16, (342, 191))
   expect Export.regions.contents(on).lines()[5]
     == "1,4,ox,ox,word,667,247,727,307,524,179,866,370,50,9.00,1.44,1.44,false,"
@@ -105,16 +77,13 @@ test "each set has its own size" {
     s2,HAMMER,ham,clam,pear,445
     """
   roles = on_diagonals(["target", "cohort", "rhyme", "unrelated"], 9)
-  study = with_equal_regions(with_table(roles, table))
-  rows = exported(study)
+  design = with_equal_regions(with_table(roles, table))
+  rows = exported(design)
   expect rows[..20].map(row => row.text())
     == exported(with_equal_regions(beaker_to_ox(9))).map(row => row.text())
   expect item_sizes(rows[20..]) == List.filled(16, (355, 191))
   expect rows[22].text() == "ham 1049 710 1404 901"
-
-  report = json.parse(Export.regions_json.contents(study))
-  expect regions_in_json(report.at("sets").item(1).at("rotations").item(0))
-    == rows[20..25].map(row => row.text())
+  expect lines_from_json(design) == table_in(:regions, design)[1..]
 }
 
 test "a lone item, and regions that are already equal, stay as they are" {
@@ -155,7 +124,7 @@ test "an overlap that only the grown regions have is in every file" {
   expect Export.lists.contents(with_table(on, "set\ns1")).lines()[1].contains(both)
 }
 
-// The ticket's rule, worked out from the rows that a rotation has with the switch off.
+// The rule for equal regions, worked out from the rows that a rotation has with the switch off.
 fn padded(row: Row, all: [Row]) -> Row {
   if row.position == 0 { return row }
   var across = 0, down = 0

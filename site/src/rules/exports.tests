@@ -1,31 +1,8 @@
 import json { Json }
+import ./export_helpers { exported, lines_from_json, share_a_pixel, table_in }
 import ./helpers { Sketch, bench, sketched, with_width }
 import ./item { Name, Place, WordWidth, usual_word }
 import ./setup { Setup }
-
-data Row is csv.Csv {
-  rotation: Int,
-  position: Int,
-  label: Text,
-  name: Text,
-  left: Int,
-  top: Int,
-  right: Int,
-  bottom: Int,
-  region_left: Int,
-  region_top: Int,
-  region_right: Int,
-  region_bottom: Int,
-  font_px: Int?,
-  overlaps_with: Text,
-}
-
-fn exported(design: Design) -> List<Row> { csv.decode<Row>(Export.regions.contents(design), ',') }
-
-fn share_a_pixel(a: Row, b: Row) -> Bool {
-  max(a.region_left, b.region_left) < min(a.region_right, b.region_right)
-    and max(a.region_top, b.region_top) < min(a.region_bottom, b.region_bottom)
-}
 
 test "the file itself keeps the rules" (setup: Setup, sketches: [Sketch; 5]) {
   var design = sketched(setup, sketches)
@@ -121,10 +98,6 @@ test "a stray space in a name doesn't put an overlap down to another item" {
   expect blamed.map(row => row.position) == [2]
 }
 
-fn table_in(file: Export, design: Design) -> List<List<Text>> {
-  csv.rows(file.contents(design), ',')
-}
-
 test "a word that covers the cross and a box is reported with both" {
   var design = Design(bench, 2)
   _ = design.add("candle", :word(:pixels(132)), 0)
@@ -175,38 +148,12 @@ test "the trial list tells apart two items of one name" {
 
 data WithSetup is Json { setup: Setup }
 
-// Reads a target by the names that a script would use, and writes it as a row of regions.csv.
-fn cells_from_json(rotation: Int, target: json.Node) -> List<Text> {
-  var cells: List<Text> = ["{rotation}", "{target.at("position").int()}"]
-  for name in ["label", "name", "kind"] { cells.push(target.at(name).text()) }
-
-  for rect in ["stimulus", "region"] {
-    for edge in ["left", "top", "right", "bottom"] {
-      cells.push("{target.at(rect).at(edge).int()}")
-    }
-  }
-
-  cells.push(target.at("font_px").opt_int().map(size => "{size}") else "")
-  for name in ["eccentricity_deg", "width_deg", "height_deg"] {
-    cells.push(target.at(name).float().to_fixed(2))
-  }
-
-  cells.push("{target.at("off_screen").bool()}")
-  cells + [target.at("overlaps_with").decode<List<Text>>().join("; ")]
-}
-
 test "the JSON has the setup and every row of the CSV" (setup: Setup, sketches: [Sketch; 5]) {
   var design = sketched(setup, sketches)
   design.equal_regions = each(false, true)
   file = json.parse(Export.regions_json.contents(design))
   expect file.root().decode<WithSetup>().setup == setup
 
-  var rows = List<List<Text>>()
-  for rotation in file.at("rotations").items() {
-    for target in rotation.at("targets").items() {
-      rows.push(cells_from_json(rotation.at("rotation").int(), target))
-    }
-  }
-
+  rows = lines_from_json(design)
   expect rows.size == 30 and rows == table_in(:regions, design)[1..]
 }

@@ -66,7 +66,7 @@ pub fn with_equal_regions(take design: Design) -> Design {
   design
 }
 
-// The ticket's layout for stimulus sets, which by itself is clear.
+// The usual layout for stimulus sets. By itself it's clear.
 pub fn four_words() -> Design { on_diagonals(["target", "cohort", "rhyme", "unrelated"], 6) }
 
 // At 9° these are clear, whether their regions are equal or not.
@@ -112,3 +112,6 @@ pub fn with_table(take design: Design, text: Str) -> Design {
   design.use_sets(set_table.read(text, design) catch e { panic("line {e.line}: {e.problem}") })
   design
 }
+
+// The four words, with the five sets.
+pub fn study() -> Design { with_table(four_words(), five_sets) }

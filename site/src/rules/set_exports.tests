@@ -1,18 +1,12 @@
-import csv
 import json
 import ./design { Design }
+import ./export_helpers { lines_from_json, table_in }
 import ./exports { Export }
 import ./helpers {
-  Sketch, five_sets, five_sets_with_tabs, four_words, sketched, with_table, with_width,
+  Sketch, five_sets, five_sets_with_tabs, four_words, sketched, study, with_table, with_width,
 }
 import ./item { Item, Name, WordWidth }
 import ./setup { Setup }
-
-fn study() -> Design { with_table(four_words(), five_sets) }
-
-fn table_in(file: Export, design: Design) -> List<List<Text>> {
-  csv.rows(file.contents(design), ',')
-}
 
 fn files(design: Design) -> List<Text> { Export.all.map(file => file.contents(design)) }
 
@@ -42,24 +36,7 @@ test "trials.csv has the set first and the roles last" {
 test "regions.json has each set's rotations, with the rectangles and roles of regions.csv" {
   file = json.parse(Export.regions_json.contents(study()))
   expect not file.at("rotations").has_value() and file.at("setup").at("width_px").int() == 1920
-
-  var found = List<List<Text>>()
-  for set in file.at("sets").items() {
-    for rotation in set.at("rotations").items() {
-      for target in rotation.at("targets").items() {
-        var cells: List<Text> = [set.at("set").text(), "{rotation.at("rotation").int()}"]
-        for rect in ["stimulus", "region"] {
-          for edge in ["left", "top", "right", "bottom"] {
-            cells.push("{target.at(rect).at(edge).int()}")
-          }
-        }
-
-        found.push(cells + [target.at("role").text()])
-      }
-    }
-  }
-
-  expect found == table_in(:regions, study())[1..].map(row => row[..2] + row[6..14] + row[20..])
+  expect lines_from_json(study()) == table_in(:regions, study())[1..]
 }
 
 test "the order of a table's columns, and the layout's own width for one, change no file" {

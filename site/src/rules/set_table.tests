@@ -1,5 +1,5 @@
 import ./examples { Example }
-import ./helpers { five_sets, five_sets_with_tabs, four_words, many_sets, with_table }
+import ./helpers { five_sets, five_sets_with_tabs, four_words, many_sets, study, with_table }
 import ./item { Name, usual_word }
 import ./setup { Setup }
 
@@ -137,7 +137,7 @@ test "a box takes a name and keeps its size, and can't have a width" {
 }
 
 test "the table is written as it was loaded, or as just the headings" {
-  expect write(with_table(four_words(), five_sets)) == "{five_sets}\n"
+  expect write(study()) == "{five_sets}\n"
   expect write(four_words()) == "set,target,cohort,rhyme,unrelated\n"
 }
 

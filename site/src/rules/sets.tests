@@ -16,7 +16,7 @@ fn two_sets() -> Sets {
   Sets.of(["s1", "s2"], [unrelated, target]) else panic("these sets are valid")
 }
 
-fn study() -> Design {
+fn with_two_sets() -> Design {
   var design = four_words()
   design.use_sets(two_sets())
   design
@@ -27,20 +27,20 @@ fn names_in(design: Design, set: Size) -> Text {
 }
 
 test "a set has its cells' names, and the layout's for an item with no column" {
-  expect study().variant_count() == 2
-  expect names_in(study(), 0) == "target cohort rhyme carriage"
-  expect names_in(study(), 1) == "HAMMER cohort rhyme moon"
+  expect with_two_sets().variant_count() == 2
+  expect names_in(with_two_sets(), 0) == "target cohort rhyme carriage"
+  expect names_in(with_two_sets(), 1) == "HAMMER cohort rhyme moon"
   expect four_words().variants() == [four_words()]
 }
 
 test "a cell never takes the layout's width, even if it has the same name" {
-  design = with_width(with_width(study(), 1, 900), 2, 300)
+  design = with_width(with_width(with_two_sets(), 1, 900), 2, 300)
   expect design.variants().map(it => it.items.map(item => item.width_at_100 else 0))
     == [[0, 300, 0, 0], [445, 300, 0, 0]]
 }
 
 test "a column follows its item through renaming and moving" {
-  var design = study()
+  var design = with_two_sets()
   design.update((try design.find(1)).renamed("filler"))
   design.move(1, Place { ring: 0, direction: 200 })
   expect design.sets == two_sets()
@@ -49,7 +49,7 @@ test "a column follows its item through renaming and moving" {
 }
 
 test "a column goes with its item, and the next item with that id doesn't get it" {
-  var design = study()
+  var design = with_two_sets()
   design.remove(4)
   expect design.add("word", usual_word, 0) == 4
   expect names_in(design, 0) == "target cohort rhyme word"
@@ -63,9 +63,9 @@ test "a box never gets a column of widths" {
   pictures.use_sets(two_sets())
   expect pictures.sets is none
 
-  var design = study()
+  var design = with_two_sets()
   design.update(Item { ..try design.find(1), shape: usual_box })
-  expect design == study()
+  expect design == with_two_sets()
 }
 
 test "sets count as the experimenter's own work" {
@@ -76,12 +76,12 @@ test "sets count as the experimenter's own work" {
 }
 
 test "sets read back as they were saved, and a design without them doesn't mention them" {
-  expect Design.read(json.encode(study())) == study()
+  expect Design.read(json.encode(with_two_sets())) == with_two_sets()
   expect not json.encode(four_words()).contains("sets")
 }
 
 test "a saved design with invalid sets isn't read" {
-  saved = json.encode(study())
+  saved = json.encode(with_two_sets())
   (good, bad) = each(
     (`"s2"`, `"s1"`),
     (`"s2"`, `" s1"`),

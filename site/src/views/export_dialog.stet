@@ -8,9 +8,9 @@ import ../editor
 import ../rules/exports { Export, offered }
 
 table summary(kind: Export) -> Str {
-  :regions    => "A row for each item in each rotation: where to draw it, and its region with the margin."
-  :trials     => "A row for each rotation, with the name and label in each position. Use each row equally often."
-  :lists      => "A list for each group of participants, with every set once. Across the lists, a set has each rotation once."
+  :regions      => "A row for each item in each rotation: where to draw it, and its region with the margin."
+  :trials       => "A row for each rotation, with the name and label in each position. Use each row equally often."
+  :lists        => "A list for each group of participants, with every set once. Across the lists, a set has each rotation once."
   :regions_json => "The setup, and the same rectangles and measurements as in Regions."
 }
 
