@@ -58,8 +58,23 @@ pub fn load_table(tab: BrowserTab, text: Str) {
 
 pub fn open_study() -> BrowserTab { open_design(study()) }
 
+// Returns the verdict's first line.
+pub fn headline(tab: BrowserTab) -> List<Text> { tab.texts(css(".verdict strong")) }
+
+// Returns the headline, and the line under it.
+pub fn verdict(tab: BrowserTab) -> List<Text> { tab.texts(css(".verdict :is(strong, small)")) }
+
 // Returns the names in the drawing, by position.
 pub fn drawn_names(tab: BrowserTab) -> Text { tab.texts(css(".stimulus > text")).join("|") }
+
+// Downloads one file from the Export dialog, which has to be open.
+pub fn download(tab: BrowserTab, label: Str, name: Str) -> Text {
+  tab.click(label)
+  tab.click("Download {name}")
+  file = tab.downloads().last() else panic("nothing was downloaded")
+  expect file.name == name
+  file.text()
+}
 
 // Downloads the exports that are offered, and returns their text.
 pub fn exports_of(tab: BrowserTab) -> List<Text> {
@@ -69,11 +84,7 @@ pub fn exports_of(tab: BrowserTab) -> List<Text> {
   tab.click("Export")
   for kind in Export.all {
     if kind == :lists and not tab.is_visible(kind.label) { continue }
-    tab.click(kind.label)
-    tab.click("Download {kind.file_name}")
-    file = tab.downloads().last() else panic("nothing was downloaded")
-    expect file.name == kind.file_name
-    files.push(file.text())
+    files.push(download(tab, kind.label, kind.file_name))
   }
 
   tab.click("Close")

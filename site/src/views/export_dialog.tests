@@ -1,7 +1,8 @@
 import json
 import test_tabs { BrowserTab, css, open_tab }
 import ../page_helpers {
-  enter, exports_of, load_table, open_design, open_file, open_study, open_two_boxes,
+  download, enter, exports_of, headline, load_table, open_design, open_file, open_study,
+  open_two_boxes,
 }
 import ../rules/design { Design }
 import ../rules/examples { Example }
@@ -15,14 +16,6 @@ fn open_exports() -> BrowserTab {
   tab.type("Side, up or down cm", "1.2")
   tab.click("Export")
   tab
-}
-
-fn download(tab: BrowserTab, label: Str, name: Str) -> Text {
-  tab.click(label)
-  tab.click("Download {name}")
-  file = tab.downloads().last() else panic("nothing was downloaded")
-  expect file.name == name
-  file.text()
 }
 
 test "the regions are whole pixels, and both sides of an overlap name it" {
@@ -213,7 +206,7 @@ test "the switch brings a warning at once if the grown regions overlap, in any s
   tab.click("Equal regions")
   expect tab.texts(css("dialog .alert"))
     == ["The regions have 8 overlaps. Every file says which items are involved."]
-  expect tab.texts(css(".verdict strong")) == ["Looks could be confused in 1 of 4 sets"]
+  expect headline(tab) == ["Looks could be confused in 1 of 4 sets"]
 }
 
 test "the switch follows another tab, and keeps what that tab changes" {

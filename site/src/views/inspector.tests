@@ -1,6 +1,6 @@
 import json
 import test_tabs { BrowserTab, css, open_tab }
-import ../page_helpers { enter, exports_of, open_design, open_file, rect_of }
+import ../page_helpers { enter, exports_of, headline, open_design, open_file, rect_of }
 import ../rules/helpers { four_words, woman_and_hammer }
 
 with test_tabs
@@ -18,17 +18,15 @@ fn open_in_arial() -> BrowserTab {
   tab
 }
 
-fn verdict(tab: BrowserTab) -> List<Text> { tab.texts(css(".verdict strong")) }
-
 test "words that are clear in Courier overlap at the widths that they have in Arial" {
   tab = open_design(woman_and_hammer())
-  expect verdict(tab) == ["Every item can be told apart, in every rotation"]
+  expect headline(tab) == ["Every item can be told apart, in every rotation"]
   expect rect_of(tab, ".stimulus[data-item='1'] .body") == "1040 242 150 60"
   expect rect_of(tab, ".stimulus[data-item='2'] .body") == "715 242 180 60"
   tab.close()
 
   arial = open_in_arial()
-  expect verdict(arial) == ["Looks could be confused in 2 of 2 rotations"]
+  expect headline(arial) == ["Looks could be confused in 2 of 2 rotations"]
   expect rect_of(arial, ".stimulus[data-item='1'] .body") == "1016 242 198 60"
   expect rect_of(arial, ".stimulus[data-item='2'] .body") == "694 242 223 60"
 }
@@ -132,7 +130,7 @@ test "the advice goes by the entered widths, and keeps them" {
   // The regions share 17 pixels, and a degree there is about 42.
   expect tab.has_text(css(".verdict small"), "a tracker error of up to 0.30°.")
   tab.click("Find rings that fit")
-  expect verdict(tab) == ["Every item can be told apart, in every rotation"]
+  expect headline(tab) == ["Every item can be told apart, in every rotation"]
   expect tab.value("Radius °") == "7.9" and tab.value(width_field) == "395"
 }
 

@@ -1,10 +1,8 @@
 import test_tabs { BrowserTab, css }
-import ../page_helpers { drawn_names, enter, load_table, open_design, open_study }
+import ../page_helpers { drawn_names, enter, load_table, open_design, open_study, verdict }
 import ../rules/helpers { five_sets, four_words, many_sets, with_table }
 
 with test_tabs
-
-fn verdict(tab: BrowserTab) -> List<Text> { tab.texts(css(".verdict :is(strong, small)")) }
 
 fn marked(tab: BrowserTab) -> List<Text> { tab.texts(css(".set-picker .faulty")) }
 

@@ -1,8 +1,8 @@
 import json
 import test_tabs { BrowserTab, css, open_tab }
 import ../page_helpers {
-  drawn_names, enter, exports_of, load_table, open_design, open_file, open_study, paste_table,
-  rect_of,
+  drawn_names, enter, exports_of, headline, load_table, open_design, open_file, open_study,
+  paste_table, rect_of,
 }
 import ../rules/helpers {
   beaker_to_ox, five_sets, five_sets_with_tabs, four_words, many_sets, with_table,
@@ -118,7 +118,7 @@ test "the first heading may be set in any letter case, or empty" {
   tab = open_design(four_words())
   heading = each("set", "Set", "")
   load_table(tab, "{heading},target,cohort,rhyme,unrelated\ns1,caterpillar,beetle,speaker,ox")
-  expect tab.texts(css(".verdict strong")) == ["Looks could be confused in 1 of 1 set"]
+  expect headline(tab) == ["Looks could be confused in 1 of 1 set"]
   expect tab.has_text(css(".verdict small"), "up to 0.24°.")
   expect tab.texts(css(".filmstrip .faulty")) == ["Rotation 2", "Rotation 4"]
 }
@@ -272,11 +272,11 @@ test "sets survive a reload, and Save and Open, but a file with invalid ones is 
 test "Remove sets leaves the layout as it was, and one Undo brings them back" {
   set_time_limit(2m)
   tab = open_design(four_words())
-  (files, verdict) = (exports_of(tab), tab.texts(css(".verdict")))
+  (files, said) = (exports_of(tab), tab.texts(css(".verdict")))
   load_table(tab, five_sets)
   tab.click("Stimulus sets")
   tab.click("Remove sets")
-  expect exports_of(tab) == files and tab.texts(css(".verdict")) == verdict
+  expect exports_of(tab) == files and tab.texts(css(".verdict")) == said
   expect tab.stored(:local, "design") == json.encode(four_words())
   tab.click("Undo")
   expect shown_table(tab) == "{five_sets}\n"

@@ -43,8 +43,7 @@ test "a saved file opens in another browser" {
   tab.click("Save")
 
   other = open_tab("/", browser: "lab")
-  other.add_file("layout.json", "application/json", tab.downloads()[0].body)
-  other.type(css("input[type=file]"), "layout.json")
+  open_file(other, "layout.json", tab.downloads()[0].text())
   expect other.value("Radius °") == "9.5"
 }
 
@@ -61,8 +60,7 @@ test "a file with the same layout opens unasked, at its first set and rotation" 
 
 test "a file that isn't a layout changes nothing" {
   tab = open_tab("/")
-  tab.add_file("notes.json", "application/json", `{"rings": []}`)
-  tab.type(css("input[type=file]"), "notes.json")
+  open_file(tab, "notes.json", `{"rings": []}`)
   expect tab.is_visible("notes.json isn't a layout that this page saved.")
   expect tab.is_disabled("Undo")
 }
@@ -72,8 +70,7 @@ test "a file with a misspelled setting isn't opened with another viewing distanc
   enter(tab, "Viewing distance cm", "57.5")
   tab.click("Save")
   edited = tab.downloads()[0].text().replace("distance_cm", "distance")
-  tab.add_file("edited.json", "application/json", edited.bytes)
-  tab.type(css("input[type=file]"), "edited.json")
+  open_file(tab, "edited.json", edited)
   expect tab.value("Viewing distance cm") == "57.5"
   expect tab.is_visible("edited.json isn't a layout that this page saved.")
 }
@@ -112,8 +109,7 @@ fn replace_with(tab: BrowserTab, example: Example?) {
     tab.click("New")
     tab.click(chosen.label)
   } else {
-    tab.add_file("other.json", "application/json", json.encode(Design(bench, 3)).bytes)
-    tab.type(css("input[type=file]"), "other.json")
+    open_file(tab, "other.json", json.encode(Design(bench, 3)))
   }
 }
 

@@ -1,16 +1,16 @@
 import test_tabs { css, in_row, open_tab }
-import ../page_helpers { enter, exports_of, open_design, open_two_boxes, rect_of }
+import ../page_helpers { enter, exports_of, headline, open_design, open_two_boxes, rect_of }
 import ../rules/helpers { beaker_to_ox, four_words, with_equal_regions }
 
 with test_tabs
 
 test "the verdict, the list and the drawing agree on a confusion" {
   tab = open_two_boxes()
-  expect tab.texts(css(".verdict strong")) == ["Every item can be told apart, in every rotation"]
+  expect headline(tab) == ["Every item can be told apart, in every rotation"]
 
   // The wide box's inner edge is 95 pixels from the center, and each margin is now 48 pixels.
   enter(tab, "Side, up or down cm", "1.2")
-  expect tab.texts(css(".verdict strong")) == ["Looks could be confused in 1 of 2 rotations"]
+  expect headline(tab) == ["Looks could be confused in 1 of 2 rotations"]
   expect tab.texts(css(".verdict small")) == ["Regions would overlap even with no tracker error."]
   expect tab.texts(css(".filmstrip .faulty")) == ["Rotation 2"]
   expect tab.has_text(css(".problems"), "No regions overlap in this rotation")
@@ -34,7 +34,7 @@ test "the verdict gives the error that the worst rotation tolerates" {
 test "an item that runs off the screen is named" {
   tab = open_two_boxes()
   enter(tab, "Radius °", "16")
-  expect tab.texts(css(".verdict strong")) == ["Something runs off the screen in 2 of 2 rotations"]
+  expect headline(tab) == ["Something runs off the screen in 2 of 2 rotations"]
   expect tab.texts(css(".problems li")) == ["wide in position 1 runs off the screen"]
 }
 
@@ -69,7 +69,7 @@ test "a layout that can't be mended is left alone" {
 test "rotations and overlaps are counted apart" {
   tab = open_two_boxes()
   enter(tab, "Side, up or down cm", "5")
-  expect tab.texts(css(".verdict strong")) == ["Looks could be confused in 2 of 2 rotations"]
+  expect headline(tab) == ["Looks could be confused in 2 of 2 rotations"]
   expect tab.count(css(".problems li")) == 3 and tab.count(css("#stage .overlap")) == 3
   tab.click("Export")
   expect tab.has_text(css("dialog .alert"), "The regions have 6 overlaps.")
@@ -102,7 +102,7 @@ test "each label in the problems has a button, which selects the item in that po
 
 test "an overlap of equal regions is shown with its cause, and can be mended" {
   tab = open_design(with_equal_regions(beaker_to_ox(5.5)))
-  expect tab.texts(css(".verdict strong")) == ["Looks could be confused in 4 of 4 rotations"]
+  expect headline(tab) == ["Looks could be confused in 4 of 4 rotations"]
   expect tab.texts(css(".verdict small"))
     == ["The regions stay apart for a tracker error of up to 0.40°."]
   expect tab.texts(css(".problems li"))[0]
@@ -118,7 +118,7 @@ test "an overlap of equal regions is shown with its cause, and can be mended" {
 test "the README's example runs as it's shown" {
   set_time_limit(2m)
   tab = open_tab("/")
-  expect tab.texts(css(".verdict strong")) == ["Looks could be confused in 4 of 6 rotations"]
+  expect headline(tab) == ["Looks could be confused in 4 of 6 rotations"]
   tab.click("Find rings that fit")
   expect tab.is_visible("It fits at 9.1°.")
   expect tab.is_visible("The regions stay apart for a tracker error of up to 0.53°.")
@@ -144,7 +144,7 @@ test "an empty ring is scaled too, so a wide one stops the repair until it's rem
   expect tab.is_visible(
     "Scaling the rings doesn't clear this. Try smaller or fewer items, or a steadier head."
   )
-  expect tab.texts(css(".verdict strong")) == ["Looks could be confused in 4 of 6 rotations"]
+  expect headline(tab) == ["Looks could be confused in 4 of 6 rotations"]
 
   tab.click("Remove ring")
   tab.click("Find rings that fit")
@@ -171,7 +171,7 @@ test "a cross that's off the screen is named and exported, and no rings mend it"
   set_time_limit(2m)
   tab = open_design(four_words())
   enter(tab, "Right of center °", "25")
-  expect tab.texts(css(".verdict strong")) == ["Something runs off the screen in 4 of 4 rotations"]
+  expect headline(tab) == ["Something runs off the screen in 4 of 4 rotations"]
   expect tab.texts(css(".problems li"))[0] == "start cross runs off the screen"
   tab.click("Find rings that fit")
   expect tab.has_text(css(".toast"), "doesn't clear this")
