@@ -17,3 +17,15 @@ test "the keys remove an item, undo and redo that, and deselect" {
   tab.press("delete")
   expect tab.count(css(".item-chip")) == 5
 }
+
+test "Delete removes the selected item, but not from inside a field" {
+  tab = open_tab("/")
+  tab.click("Edit pear")
+  tab.press_in("Radius °", "delete")
+  expect tab.is_visible("Edit pear")
+  tab.press_in("Edit pear", "delete")
+  tab.press("delete")
+  expect tab.count(css(".item-chip")) == 5
+  tab.press("ctrl+z")
+  expect tab.is_visible("Edit pear")
+}

@@ -3,6 +3,41 @@ import ./page_helpers { click_slowly }
 
 with test_tabs
 
+// The longer name will push the buttons after candle's along.
+fn begin_renaming_candle() -> BrowserTab {
+  tab = open_tab("/")
+  (width, height) = each((1440, 900), (1366, 768))
+  tab.resize(width, height)
+  tab.click("Edit candle")
+  tab.type("Name", "hippopotamus")
+  tab
+}
+
+test "one click keeps a longer name, and selects another item" {
+  set_time_limit(2m)
+  tab = begin_renaming_candle()
+  name = each("candy", "pear", "sandal", "lamp")
+  click_slowly(tab, "Edit {name}")
+  expect tab.is_visible("Edit hippopotamus") and tab.value("Name") == name
+}
+
+test "one click keeps a longer name, and adds one word or ring" {
+  set_time_limit(2m)
+  tab = begin_renaming_candle()
+  (button, counts) = each(("Add a word", "7 items"), ("Add a ring", "6 items|0 items"))
+  click_slowly(tab, button)
+  expect tab.is_visible("Edit hippopotamus")
+  expect tab.texts(css(".items h2 small")).join("|") == counts
+}
+
+test "one click keeps a width that brings a warning, and flips the switch below it" {
+  tab = open_tab("/")
+  tab.type("Screen width cm", "40")
+  click_slowly(tab, "Corrects for head shifts")
+  expect tab.has_text(css(".setup"), "These pixels aren't square.")
+  expect tab.is_checked("Corrects for head shifts")
+}
+
 type Way = mouse | finger | keyboard
 
 fn use_control(tab: BrowserTab, control: Str, way: Way) {

@@ -1,6 +1,8 @@
 import json
 import test_tabs { BrowserTab, css, open_tab }
-import ../page_helpers { enter, exports_of, headline, open_design, open_file, rect_of }
+import ../page_helpers {
+  enter, exports_of, headline, open_design, open_file, open_two_boxes, rect_of,
+}
 import ../rules/helpers { four_words, woman_and_hammer }
 
 with test_tabs
@@ -144,4 +146,61 @@ test "a word that's a pixel high has a font size of 0, and is still a pixel wide
   enter(tab, width_field, "300")
   expect exports_of(tab)[0].lines()[2]
     == "1,1,target,target,word,1134,365,1135,366,1073,301,1199,427,0,6.00,0.02,0.02,false,"
+}
+
+test "the selected item is measured in the rotation that's shown" {
+  tab = open_two_boxes()
+  tab.click("Edit wide")
+  tab.click("Rotation 2")
+
+  // Beside the center, its width is atan(397 / 2000) - atan(95 / 2000).
+  expect tab.texts(css("#measured")) == ["Here it's 8.51° × 2.84°, or 302 × 100 px."]
+}
+
+test "a name that's left half typed goes to its own item, and a blank one is turned down" {
+  tab = open_tab("/")
+  tab.click("Edit candy")
+  tab.type("Name", "cane")
+  tab.click("Edit pear")
+  enter(tab, "Name", "  ")
+  expect tab.texts(css(".item-chip")) == ["candle", "cane", "pear", "sandal", "lamp", "candlestick"]
+}
+
+test "spaces after a name don't widen the word or change its label" {
+  tab = open_tab("/")
+  tab.click("Edit candy")
+  enter(tab, "Name", "candy  ")
+  expect tab.texts(css("#measured")) == ["Here it's 3.71° × 1.50°, or 155 × 62 px."]
+  expect tab.value("Name") == "candy" and tab.is_visible("Edit candy")
+}
+
+test "a name that differs only by white space at its ends leaves nothing to undo" {
+  tab = open_tab("/")
+  tab.click("Edit candy")
+  enter(tab, "Name", each(" candy ", "\u{a0}"))
+  expect tab.value("Name") == "candy" and tab.is_disabled("Undo")
+  expect tab.count(css("[role=alert]")) == 0
+}
+
+// Unicode's white space, apart from the line breaks that a field can't hold.
+const spaces = " \t\u{b}\u{c}\u{85}\u{a0}\u{1680}\u{2000}\u{2001}\u{2002}\u{2003}\u{2004}\u{2005}"
+  + "\u{2006}\u{2007}\u{2008}\u{2009}\u{200a}\u{2028}\u{2029}\u{202f}\u{205f}\u{3000}"
+
+test "white space around a name counts for nothing, and white space inside it stays" {
+  set_time_limit(2m)
+  tab = open_tab("/")
+  tab.click(each("Edit candy", "Edit pear"))
+  for space in spaces.chars {
+    for name in ["ice{space}cream", "é".repeat(40)] {
+      enter(tab, "Name", name)
+      saved = tab.stored(:local, "design")
+      expect tab.value("Name") == name
+
+      enter(tab, "Name", "other")
+      enter(tab, "Name", "{space} {name}{space}{space}")
+      expect tab.value("Name") == name and tab.stored(:local, "design") == saved
+    }
+  }
+
+  expect tab.count(css("[role=alert]")) == 0
 }

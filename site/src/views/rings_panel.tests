@@ -1,5 +1,5 @@
 import test_tabs { BrowserTab, css, in_row, open_tab }
-import ../page_helpers { click_slowly, enter, open_bench, open_two_boxes, rect_of }
+import ../page_helpers { enter, open_bench, rect_of }
 
 with test_tabs
 
@@ -43,42 +43,6 @@ test "the starting point goes up when it's told to" {
   expect rect_of(tab, "#stage .shifted:nth-of-type(1)") == "991 238 18 18"
 }
 
-test "a name that's left half typed goes to its own item, and a blank one is turned down" {
-  tab = open_tab("/")
-  tab.click("Edit candy")
-  tab.type("Name", "cane")
-  tab.click("Edit pear")
-  enter(tab, "Name", "  ")
-  expect tab.texts(css(".item-chip")) == ["candle", "cane", "pear", "sandal", "lamp", "candlestick"]
-}
-
-// The longer name will push the buttons after candle's along.
-fn begin_renaming_candle() -> BrowserTab {
-  tab = open_tab("/")
-  (width, height) = each((1440, 900), (1366, 768))
-  tab.resize(width, height)
-  tab.click("Edit candle")
-  tab.type("Name", "hippopotamus")
-  tab
-}
-
-test "one click keeps a longer name, and selects another item" {
-  set_time_limit(2m)
-  tab = begin_renaming_candle()
-  name = each("candy", "pear", "sandal", "lamp")
-  click_slowly(tab, "Edit {name}")
-  expect tab.is_visible("Edit hippopotamus") and tab.value("Name") == name
-}
-
-test "one click keeps a longer name, and adds one word or ring" {
-  set_time_limit(2m)
-  tab = begin_renaming_candle()
-  (button, counts) = each(("Add a word", "7 items"), ("Add a ring", "6 items|0 items"))
-  click_slowly(tab, button)
-  expect tab.is_visible("Edit hippopotamus")
-  expect tab.texts(css(".items h2 small")).join("|") == counts
-}
-
 test "a ring can be removed only while it's empty" {
   tab = open_tab("/")
   tab.click("Add a ring")
@@ -114,15 +78,6 @@ test "a word is added to the second ring, and follows that ring's radius" {
   expect rect_of(tab, seventh_body) == "940 71 120 60"
 }
 
-test "the selected item is measured in the rotation that's shown" {
-  tab = open_two_boxes()
-  tab.click("Edit wide")
-  tab.click("Rotation 2")
-
-  // Beside the center, its width is atan(397 / 2000) - atan(95 / 2000).
-  expect tab.texts(css("#measured")) == ["Here it's 8.51° × 2.84°, or 302 × 100 px."]
-}
-
 test "on a laptop, the selected item's fields don't hide the field that has the focus" {
   tab = open_tab("/")
   tab.resize(1366, 650)
@@ -148,45 +103,6 @@ test "every stop from an item's button to its fields is in sight" {
     expect middle < F64(height)
     tab.press("tab")
   }
-}
-
-test "spaces after a name don't widen the word or change its label" {
-  tab = open_tab("/")
-  tab.click("Edit candy")
-  enter(tab, "Name", "candy  ")
-  expect tab.texts(css("#measured")) == ["Here it's 3.71° × 1.50°, or 155 × 62 px."]
-  expect tab.value("Name") == "candy" and tab.is_visible("Edit candy")
-}
-
-test "a name that differs only by white space at its ends leaves nothing to undo" {
-  tab = open_tab("/")
-  tab.click("Edit candy")
-  enter(tab, "Name", each(" candy ", "\u{a0}"))
-  expect tab.value("Name") == "candy" and tab.is_disabled("Undo")
-  expect tab.count(css("[role=alert]")) == 0
-}
-
-// Unicode's white space, apart from the line breaks that a field can't hold.
-const spaces = " \t\u{b}\u{c}\u{85}\u{a0}\u{1680}\u{2000}\u{2001}\u{2002}\u{2003}\u{2004}\u{2005}"
-  + "\u{2006}\u{2007}\u{2008}\u{2009}\u{200a}\u{2028}\u{2029}\u{202f}\u{205f}\u{3000}"
-
-test "white space around a name counts for nothing, and white space inside it stays" {
-  set_time_limit(2m)
-  tab = open_tab("/")
-  tab.click(each("Edit candy", "Edit pear"))
-  for space in spaces.chars {
-    for name in ["ice{space}cream", "é".repeat(40)] {
-      enter(tab, "Name", name)
-      saved = tab.stored(:local, "design")
-      expect tab.value("Name") == name
-
-      enter(tab, "Name", "other")
-      enter(tab, "Name", "{space} {name}{space}{space}")
-      expect tab.value("Name") == name and tab.stored(:local, "design") == saved
-    }
-  }
-
-  expect tab.count(css("[role=alert]")) == 0
 }
 
 test "the buttons of two items with a long name stay inside the panel" {

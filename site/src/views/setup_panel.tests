@@ -1,5 +1,5 @@
 import test_tabs { css, open_tab }
-import ../page_helpers { click_slowly, enter, open_bench, rect_of }
+import ../page_helpers { enter, open_bench, rect_of }
 
 with test_tabs
 
@@ -17,14 +17,6 @@ test "the screen is measured in degrees, and remembered" {
   // 2 atan(25 / 50) and 2 atan(15 / 50)
   expect tab.texts(css("#field-of-view")) == ["53.1° × 33.4°"]
   expect tab.attribute(css("#stage"), "viewBox") == "0 0 2000 1200"
-}
-
-test "one click keeps a width that brings a warning, and flips the switch below it" {
-  tab = open_tab("/")
-  tab.type("Screen width cm", "40")
-  click_slowly(tab, "Corrects for head shifts")
-  expect tab.has_text(css(".setup"), "These pixels aren't square.")
-  expect tab.is_checked("Corrects for head shifts")
 }
 
 test "each source of error widens the margin that's drawn" {

@@ -25,18 +25,6 @@ test "a change that does nothing leaves nothing to undo" {
   expect tab.is_disabled("Undo")
 }
 
-test "Delete removes the selected item, but not from inside a field" {
-  tab = open_tab("/")
-  tab.click("Edit pear")
-  tab.press_in("Radius °", "delete")
-  expect tab.is_visible("Edit pear")
-  tab.press_in("Edit pear", "delete")
-  tab.press("delete")
-  expect tab.count(css(".item-chip")) == 5
-  tab.press("ctrl+z")
-  expect tab.is_visible("Edit pear")
-}
-
 test "a saved file opens in another browser" {
   tab = open_tab("/")
   enter(tab, "Radius °", "9.5")

@@ -1,3 +1,5 @@
+// A notice is a refusal, a toast, or the word that changes couldn't be saved. These check that
+// notices don't cover one another, or a dialog's buttons.
 import test_tabs { BrowserTab, css, open_tab, wait }
 import ./page_helpers { click_slowly, enter, load_table }
 
