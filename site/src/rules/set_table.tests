@@ -1,6 +1,7 @@
 import ./examples { Example }
 import ./helpers { five_sets, five_sets_with_tabs, four_words, many_sets, study, with_table }
 import ./item { Name, usual_word }
+import ./set_table_rows { looks_empty }
 import ./setup { Setup }
 
 // Lists each set's items, with any width after a colon.

@@ -4,6 +4,7 @@ import widgets/dialog
 import widgets/toasts
 import ../editor
 import ../rules/set_table
+import ../rules/set_table_rows { unify_line_ends }
 import ../rules/sets { max_sets }
 import ./toolbar { read_text }
 
@@ -38,7 +39,7 @@ pub view SetsDialog(on.close) {
 
     if await read_text(file) is some(contents) {
       // The field would do this to the line ends too, and its numbers have to agree with it.
-      @text = contents.replace("\r\n", "\n").replace("\r", "\n")
+      @text = unify_line_ends(contents)
       load()
     } else {
       @refusal =
