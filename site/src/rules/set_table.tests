@@ -1,7 +1,8 @@
 import ./examples { Example }
 import ./helpers { five_sets, five_sets_with_tabs, four_words, many_sets, study, with_table }
-import ./item { Name, usual_word }
+import ./item { Item, Name, usual_word }
 import ./set_table_rows { looks_empty }
+import ./set_table_writer { write_table }
 import ./setup { Setup }
 
 // Lists each set's items, with any width after a colon.
@@ -138,8 +139,8 @@ test "a box takes a name and keeps its size, and can't have a width" {
 }
 
 test "the table is written as it was loaded, or as just the headings" {
-  expect write(study()) == "{five_sets}\n"
-  expect write(four_words()) == "set,target,cohort,rhyme,unrelated\n"
+  expect write_table(study()) == "{five_sets}\n"
+  expect write_table(four_words()) == "set,target,cohort,rhyme,unrelated\n"
 }
 
 fn words(names: [Name]) -> Design {
@@ -172,10 +173,10 @@ fn reads_back(roles: [Name], names: [TrimmedName], cells: [Cell]) -> Bool {
   if texts.any(text => looks_empty(text)) { return true }
   has_line_break = texts.any(text => text.has('\n') or text.has('\r'))
   if has_line_break or names.any(name => name.lower_ascii() == "set") {
-    return refusal(write(design), design) != "taken"
+    return refusal(write_table(design), design) != "taken"
   }
 
-  read(write(design), design) == sets
+  read(write_table(design), design) == sets
 }
 
 test "any sets read back from the table that's written" (

@@ -5,11 +5,12 @@ import widgets/toasts
 import ../editor
 import ../rules/set_table
 import ../rules/set_table_rows { unify_line_ends }
+import ../rules/set_table_writer { write_table }
 import ../rules/sets { max_sets }
 import ./toolbar { read_text }
 
 pub view SetsDialog(on.close) {
-  var text = set_table.write(editor.design)
+  var text = write_table(editor.design)
   var refusal: Text? = none
 
   fn load() {
