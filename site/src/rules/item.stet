@@ -8,8 +8,10 @@ import ./sight
 pub const max_items = 24
 
 pub type ItemId = Int where 1 <= it <= max_items
-pub type Name = Text where not it.is_blank() and it.char_count() <= 40
-pub const name_hint = "Enter 1 to 40 characters."
+
+pub const max_name_chars = 40
+pub type Name = Text where not it.is_blank() and it.char_count() <= max_name_chars
+pub const name_hint = "Enter 1 to {max_name_chars} characters."
 
 // What's typed for a name. White space at either end isn't part of the name, and isn't counted.
 // A Name may still have some, since a layout that was saved with it has to keep its pixels.
@@ -21,9 +23,11 @@ pub const span_hint = "Enter 0.1 to 60 degrees. Use at most 2 decimal places."
 pub type PixelSpan = Int where 1 <= it <= 16_000
 pub const pixel_span_hint = "Enter a whole number from 1 to 16000."
 
+pub const max_word_width = 10_000
+
 // The pixels across a word, as the experimenter measured it in her own font at a size of 100.
-pub type WordWidth = Int where 1 <= it <= 10_000
-pub const word_width_hint = "Enter a whole number from 1 to 10000, or leave it empty."
+pub type WordWidth = Int where 1 <= it <= max_word_width
+pub const word_width_hint = "Enter a whole number from 1 to {max_word_width}, or leave it empty."
 
 // Degrees clockwise from the top of a ring.
 pub type Direction = Decimal(1) where 0 <= it < 360

@@ -1,7 +1,7 @@
 // Reads stimulus sets from the table that's pasted or opened. set_table_rows.stet splits its text
 // into cells, and set_table_headings.stet says whose each column is.
 import ./design { Design }
-import ./item { WordWidth }
+import ./item { WordWidth, max_name_chars, max_word_width }
 import ./set_table_headings { Source, is_set_heading, read_headings }
 import ./set_table_rows { Mistake, Row, RowReader }
 import ./sets { Cell, Column, Sets, TrimmedName, max_sets }
@@ -42,7 +42,7 @@ pub fn read(text: Str, design: Design) -> Sets {
 
 fn name_in(row: Row, text: Str, what: Str) -> TrimmedName {
   if text.is_empty() { row.refuse("{what} is empty.") }
-  TrimmedName.of(text) else row.refuse("{what} has more than 40 characters.")
+  TrimmedName.of(text) else row.refuse("{what} has more than {max_name_chars} characters.")
 }
 
 fn cell_in(row: Row, source: Source) -> Cell {
@@ -54,5 +54,7 @@ fn cell_in(row: Row, source: Source) -> Cell {
     return Cell { name, width_at_100 }
   }
 
-  row.refuse("The width for “{label}” has to be a whole number from 1 to 10000, or empty.")
+  row.refuse(
+    "The width for “{label}” has to be a whole number from 1 to {max_word_width}, or empty."
+  )
 }
