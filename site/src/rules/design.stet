@@ -4,8 +4,7 @@ import json { Json }
 import ./item { Direction, Item, ItemId, Name, Place, Shape, direction_near, max_items }
 import ./label { are_namesakes, item_label }
 import ./sets { Sets }
-import ./setup { Point, Setup }
-import ./sight
+import ./setup { Setup }
 
 pub const max_rings = 6
 
@@ -48,39 +47,8 @@ pub fn Design.new(setup: Setup, radius: Radius) -> Design {
   Design { setup, start: Start {}, rings: [radius], items: [] }
 }
 
-// Reads a saved design. One that lacks a setting is refused, since a default would take its place
-// and change every rectangle.
-pub fn Design.read(text: Str) -> Design? {
-  design = try json.try_decode<Design>(text)
-  is_whole = has_settings_of(text, json.encode(design)) catch _ { false }
-  if is_whole { design } else { none }
-}
-
-fn has_settings_of(text: Str, whole: Str) -> Bool {
-  (found, needed) = (json.parse(text), json.parse(whole))
-  for part in ["setup", "start"] {
-    for setting in needed.at(part).entries() {
-      if not found.at(part).at(setting.name).has_value() { return false }
-    }
-  }
-
-  true
-}
-
 pub fn radius_near(degrees: F64) -> Radius {
   Radius.units((degrees * 10.0).round().to_int_clamped(5, 450))
-}
-
-pub fn Design.start_point(self) -> Point {
-  distance = F64(@setup.distance_cm)
-  Point {
-    x: distance * F64(@start.right).to_radians().tan(),
-    y: -distance * F64(@start.up).to_radians().tan(),
-  }
-}
-
-pub fn Design.point_of(self, place: Place) -> Point {
-  sight.point_on_ring(@setup, @start_point(), F64(@rings[place.ring]), F64(place.direction))
 }
 
 pub fn Design.find(self, id: Int) -> Item? { @items.first_where(item => item.id == id) }

@@ -1,6 +1,7 @@
 // What dragging something across the screen does to a design.
 import ./design { Design, Offset, Start, radius_near }
 import ./item { Place, direction_near }
+import ./points { start_point }
 import ./setup { Point }
 import ./sight
 
@@ -10,10 +11,10 @@ pub type Grip = item(id: Int) | ring(index: Size) | start
 pub data Drag { grip: Grip, to: Point }
 
 pub fn Drag.apply(self, edit design: Design) {
-  from_start = sight.degrees_between(design.setup, design.start_point(), @to)
+  from_start = sight.degrees_between(design.setup, start_point(design), @to)
   match @grip {
     :item(id) => {
-      degrees = sight.direction_of(design.setup, design.start_point(), @to)
+      degrees = sight.direction_of(design.setup, start_point(design), @to)
       direction = direction_near((degrees / direction_step).round() * direction_step)
       design.move(id, Place { ring: nearest_ring(design, from_start), direction })
     }

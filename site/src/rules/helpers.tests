@@ -115,3 +115,10 @@ pub fn with_table(take design: Design, text: Str) -> Design {
 
 // The four words, with the five sets.
 pub fn study() -> Design { with_table(four_words(), five_sets) }
+
+pub fn with_boxes(count: Int) -> Design {
+  var design = Design(bench, 8)
+  for _ in 0..count { _ = design.add("box", usual_box, 0) }
+
+  design
+}

@@ -4,6 +4,7 @@ import ./item { Item, Shape }
 import ./label { are_namesakes, cross_label, item_label }
 import ./margin { Head }
 import ./pixels { Rect, is_padded }
+import ./points { point_of, start_point }
 import ./rotation
 import ./setup { Setup }
 
@@ -89,8 +90,8 @@ pub spec fn shows(layout: Layout, items: [Item]) -> Bool {
 // A target is sized for the place that it has in this rotation, and so is its margin.
 pub spec fn is_in_place(target: Target, design: Design) -> Bool {
   body = match target.item {
-    some(item) => item.body_at(design.setup, design.point_of(item.place))
-    none => cross.body_at(design.setup, design.start_point(), "")
+    some(item) => item.body_at(design.setup, point_of(design, item.place))
+    none => cross.body_at(design.setup, start_point(design), "")
   }
 
   target.body == body and target.shifted == margin.shifted_around(design.setup, body)
@@ -128,7 +129,7 @@ pub fn lay_out(design: Design, items: [Item]) -> Layout {
 
   setup = design.setup
   var targets: List<Target> = [
-    with_margins(setup, none, cross.body_at(setup, design.start_point(), "")),
+    with_margins(setup, none, cross.body_at(setup, start_point(design), "")),
   ]
   for done, item in items {
     invariant targets.size == done + 1 and targets[0].item is none
@@ -136,7 +137,7 @@ pub fn lay_out(design: Design, items: [Item]) -> Layout {
     invariant every target in targets { is_in_place(target, design) }
     invariant every target in targets { target.region == target.shifted }
 
-    body = item.body_at(setup, design.point_of(item.place))
+    body = item.body_at(setup, point_of(design, item.place))
     targets.push(with_margins(setup, item, body))
   }
 

@@ -4,6 +4,7 @@ import ./design { Design }
 import ./item
 import ./layout { Layout, Target, label_is_unique }
 import ./pixels { Rect }
+import ./points { start_point }
 import ./sight
 
 pub type Degrees = Decimal(2)
@@ -100,7 +101,7 @@ pub spec fn report_overlaps(rows: [Measurement]) -> Bool {
 fn measure(design: Design, layout: Layout, position: Int) -> Measurement {
   (setup, target) = (design.setup, layout.targets[position])
   (x, y) = target.body.center()
-  from_start = sight.degrees_between(setup, design.start_point(), setup.point_at(x, y))
+  from_start = sight.degrees_between(setup, start_point(design), setup.point_at(x, y))
   (width, height) = sight.size_in_degrees(setup, target.body)
   kind = kind_of(target)
   Measurement {

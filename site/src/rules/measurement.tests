@@ -2,6 +2,7 @@
 import ./design { Radius, Start }
 import ./helpers { plain_angle }
 import ./item { Direction, Place, Shape, Span }
+import ./points { point_of }
 import ./setup { Point, Setup }
 
 // The law of cosines loses some digits on a small angle.
@@ -57,7 +58,7 @@ fn rows_of(design: Design) -> List<Measurement> { measurements(design, layout.la
 
 test "the cross is at the start, and an item is on its ring" (scene: Scene, shape: Shape) {
   design = scene.design(shape)
-  center = design.point_of(design.items[0].place)
+  center = point_of(design, design.items[0].place)
   expect plain_angle(scene.setup, scene.cross(), center).is_near(F64(scene.radius), slack)
   expect scene.is_centered(rows_of(design)[0].stimulus, scene.cross())
   expect scene.is_centered(rows_of(design)[1].stimulus, center)
@@ -65,7 +66,7 @@ test "the cross is at the start, and an item is on its ring" (scene: Scene, shap
 
 test "a word or a box has its height in degrees, to the nearest pixel" (scene: Scene, span: Span) {
   design = scene.design(each(Shape.word(:degrees(span)), Shape.box(:pixels(9), :degrees(span))))
-  center = design.point_of(design.items[0].place)
+  center = point_of(design, design.items[0].place)
   (least, most) = rounded_from(rows_of(design)[1].stimulus.height())
   expect scene.degrees_down(center, least) - slack <= F64(span)
   expect scene.degrees_down(center, most) + slack >= F64(span)
@@ -73,7 +74,7 @@ test "a word or a box has its height in degrees, to the nearest pixel" (scene: S
 
 test "a box has its width in degrees, to the nearest pixel" (scene: Scene, span: Span) {
   design = scene.design(:box(:degrees(span), :pixels(9)))
-  center = design.point_of(design.items[0].place)
+  center = point_of(design, design.items[0].place)
   (least, most) = rounded_from(rows_of(design)[1].stimulus.width())
   expect scene.degrees_across(center, least) - slack <= F64(span)
   expect scene.degrees_across(center, most) + slack >= F64(span)

@@ -1,5 +1,6 @@
 import json
 import ./design { Design }
+import ./design_file
 import ./examples { Example, loses_work }
 import ./helpers { four_words, with_width }
 import ./item { Place, usual_box, usual_word }
@@ -76,7 +77,7 @@ test "sets count as the experimenter's own work" {
 }
 
 test "sets read back as they were saved, and a design without them doesn't mention them" {
-  expect Design.read(json.encode(with_two_sets())) == with_two_sets()
+  expect design_file.read(json.encode(with_two_sets())) == with_two_sets()
   expect not json.encode(four_words()).contains("sets")
 }
 
@@ -97,7 +98,7 @@ test "a saved design with invalid sets isn't read" {
     (`"columns"`, `"colums"`),
     (`"word":{"pixels":60}`, `"box":[{"pixels":60},{"pixels":60}]`),
   )
-  expect saved.contains(good) and Design.read(saved.replace(good, bad)) is none
+  expect saved.contains(good) and design_file.read(saved.replace(good, bad)) is none
 }
 
 test "a saved design is read just if it has 1 to 200 sets" {
@@ -106,5 +107,5 @@ test "a saved design is read just if it has 1 to 200 sets" {
   count = each(0, 1, 200, 201)
   names = List.filled_by(count, index => "s{index}")
   saved = json.encode(design).replace(`["only"]`, json.encode(names))
-  expect (Design.read(saved) is not none) == (1 <= count <= 200)
+  expect (design_file.read(saved) is not none) == (1 <= count <= 200)
 }

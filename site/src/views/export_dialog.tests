@@ -4,7 +4,7 @@ import ../page_helpers {
   download, enter, exports_of, headline, load_table, open_design, open_file, open_study,
   open_two_boxes,
 }
-import ../rules/design { Design }
+import ../rules/design_file
 import ../rules/examples { Example }
 import ../rules/helpers { beaker_to_ox, five_sets, four_words, with_table, woman_and_hammer }
 
@@ -195,7 +195,7 @@ test "the switch counts as work, and is off in every example" {
   tab.click("New")
   tab.click(Example.all[each(0..Example.all.size)].label)
   tab.click("Replace")
-  expect Design.read(try tab.stored(:local, "design"))?.equal_regions == false
+  expect design_file.read(try tab.stored(:local, "design"))?.equal_regions == false
 }
 
 test "the switch brings a warning at once if the grown regions overlap, in any set" {

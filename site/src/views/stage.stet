@@ -5,6 +5,7 @@ import ../rules/design { Design }
 import ../rules/item { Item, font_size }
 import ../rules/layout { Target }
 import ../rules/pixels { Rect }
+import ../rules/points { start_point }
 import ../rules/setup { Point, Setup }
 import ../rules/sight
 import ./head_demo { Reports }
@@ -89,7 +90,7 @@ fn grid_step(equipment: Setup) -> Int {
 
 fn ring_outline(design: Design, radius: F64) -> Text {
   corners = List.filled_by(120, step => {
-    point = sight.point_on_ring(design.setup, design.start_point(), radius, 3.0 * F64(step))
+    point = sight.point_on_ring(design.setup, start_point(design), radius, 3.0 * F64(step))
     (x, y) = design.setup.pixel_at(point)
     "{x.to_fixed(1)},{y.to_fixed(1)}"
   })
@@ -163,7 +164,7 @@ view Readout() {
   if editor.rotation > 0 {
     "Go to rotation 1 to move items."
   } else if pointer.hovered is some((x, y)) {
-    degrees = sight.degrees_between(@setup, editor.design.start_point(), @setup.point_at(x, y))
+    degrees = sight.degrees_between(@setup, start_point(editor.design), @setup.point_at(x, y))
     "{degrees.to_fixed(1)}° from the cross, at {x.to_fixed(0)}, {y.to_fixed(0)} px"
   } else {
     "Drag an item, a ring or the cross."

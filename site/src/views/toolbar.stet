@@ -1,13 +1,13 @@
 // The buttons that act on the whole design.
 import browser
 import icons { Icon }
-import json
 import uploads
 import widgets/dialog
 import widgets/menus
 import widgets/toasts
 import ../editor
 import ../rules/design { Design }
+import ../rules/design_file
 import ../rules/examples { Example, loses_work }
 import ./export_dialog { ExportDialog }
 import ./sets_dialog { SetsDialog }
@@ -70,7 +70,7 @@ pub view Toolbar() {
 }
 
 fn save_file() {
-  Files.download(File([json.encode(editor.design)], "layout.json"))
+  Files.download(File([design_file.write(editor.design)], "layout.json"))
 }
 
 // The browser keeps one layout for all its tabs, and Undo doesn't outlast a reload.
@@ -101,7 +101,7 @@ action open_file(file: File) {
   restart if running
 
   text = await read_text(file)
-  if Design.read(text else "") is some(design) {
+  if design_file.read(text else "") is some(design) {
     if not await may_open(design) { return }
     editor.open(design)
     toasts.show("Opened {Files.name(file)}.")

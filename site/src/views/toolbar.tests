@@ -1,3 +1,4 @@
+import json
 import test_tabs { BrowserTab, css, open_blank_tab, open_tab }
 import ../page_helpers { enter, open_design, open_file, open_two_boxes }
 import ../rules/helpers { bench, four_words, with_table }
@@ -144,5 +145,5 @@ test "the largest study is small enough to open again, even from an indented fil
 
   study = with_table(design, text)
   saved = json.pretty(json.encode(study))
-  expect saved.size <= max_file_bytes and Design.read(saved) == study
+  expect saved.size <= max_file_bytes and design_file.read(saved) == study
 }
