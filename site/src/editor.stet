@@ -8,6 +8,7 @@ import ./rules/faults { faults_by_set }
 import ./rules/item { Item, Name, Place, Shape }
 import ./rules/layout
 import ./rules/setup { Setup }
+import ./rules/variants { variant_of }
 
 var chosen_set: Text? = none
 var chosen_rotation = 0
@@ -37,7 +38,7 @@ pub live selected = if @selected_id is some(id) { @design.find(id) } else { none
 
 // A set is chosen by its name, so it stays in sight when its table is mended and loaded again.
 pub live set_index: Size = @design.sets?.names.find_where(name => @chosen_set == name) else 0
-pub live layouts = layout.layouts(@design.variant(@set_index))
+pub live layouts = layout.layouts(variant_of(@design, @set_index))
 
 // There may be fewer rotations than when this one was chosen. With no items, there are none.
 pub live rotation = if @chosen_rotation < @layouts.size { @chosen_rotation } else { 0 }

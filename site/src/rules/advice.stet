@@ -4,6 +4,7 @@ import ./layout { Layout }
 import ./pixels
 import ./rotation
 import ./setup { TrackerError }
+import ./variants { variant_count, variant_of }
 
 // Returns the largest tracker error up to which no regions overlap, in any rotation of any set.
 // Returns none if some overlap even with a perfect tracker.
@@ -16,20 +17,20 @@ pub fn tolerated_error(design: Design) -> TrackerError? {
 
   // This goes around the sets until all have passed in a row. Only one that fails needs a search.
   // A sorted table has its tightest set at one end, so the last and the first are tried first.
-  count = design.variant_count()
+  count = variant_count(design)
   var error: TrackerError = 10, index: Size = count - 1, passed = 0
   spec var tightest = 0
   while passed < count {
     invariant index < count and 0 <= passed <= count
     invariant 0 <= tightest < count
-    invariant error == 10 or not stay_apart(design.variant(tightest), error + 0.01)
+    invariant error == 10 or not stay_apart(variant_of(design, tightest), error + 0.01)
     invariant every done in 0..count {
       if index - passed <= done < index or index - passed + count <= done {
-        stay_apart(design.variant(done), error)
+        stay_apart(variant_of(design, done), error)
       }
     }
 
-    variant = design.variant(index)
+    variant = variant_of(design, index)
     if error_with_overlap(variant, 0, error) is some(limit) {
       error = try tolerated_below(variant, limit)
       passed = 0
@@ -44,7 +45,7 @@ pub fn tolerated_error(design: Design) -> TrackerError? {
 }
 
 spec fn all_stay_apart(design: Design, error: TrackerError) -> Bool {
-  every index in 0..design.variant_count() { stay_apart(design.variant(index), error) }
+  every index in 0..variant_count(design) { stay_apart(variant_of(design, index), error) }
 }
 
 fn tolerated_below(design: Design, limit: TrackerError) -> TrackerError? {
@@ -135,7 +136,7 @@ pub fn repaired(design: Design) -> Design? {
   // A design that's said to fit really does, and on the same equipment.
   claim if result is some(mended) {
     mended.setup == design.setup
-      and every index in 0..mended.variant_count() { fits(mended.variant(index)) }
+      and every index in 0..variant_count(mended) { fits(variant_of(mended, index)) }
   }
 
   // It doesn't get there by dropping or shrinking an item, or by dropping a set.
@@ -161,7 +162,7 @@ spec fn is_rearranged(after: Design, before: Design) -> Bool {
 
 fn resized(design: Design) -> Design? {
   claim if result is some(mended) {
-    every index in 0..mended.variant_count() { fits(mended.variant(index)) }
+    every index in 0..variant_count(mended) { fits(variant_of(mended, index)) }
   }
 
   claim if result is some(mended) {
@@ -184,14 +185,15 @@ fn resized(design: Design) -> Design? {
 
 // A set that spoiled one size will probably spoil the next, so the search starts at `suspect`.
 fn faulty_variant(design: Design, suspect: Size) -> Size? {
-  claim (result is none) == every index in 0..design.variant_count() { fits(design.variant(index)) }
+  claim (result is none)
+    == every index in 0..variant_count(design) { fits(variant_of(design, index)) }
 
-  for index in suspect..design.variant_count() {
-    if not is_clear(design.variant(index)) { return index }
+  for index in suspect..variant_count(design) {
+    if not is_clear(variant_of(design, index)) { return index }
   }
 
-  for index in 0..min(suspect, design.variant_count()) {
-    if not is_clear(design.variant(index)) { return index }
+  for index in 0..min(suspect, variant_count(design)) {
+    if not is_clear(variant_of(design, index)) { return index }
   }
 
   none

@@ -4,6 +4,7 @@ import ./helpers {
 }
 import ./item { Place, usual_box }
 import ./setup { Setup }
+import ./variants { variants_of }
 
 // The gap between the box and the cross is the radius, less 2° and 0.25°.
 fn lone_box(error: TrackerError, radius: Radius) -> Design {
@@ -88,7 +89,7 @@ test "a study tolerates what its worst set does, wherever that is in the table" 
   widths: [Width; 4],
 ) {
   design = with_widths(widths)
-  alone = design.variants().map(variant => tolerated_error(variant))
+  alone = variants_of(design).map(variant => tolerated_error(variant))
   worst = if alone.has(none) { none } else { alone.filter_map(it => it).min().map(it => it) }
   expect tolerated_error(design) == worst
 }
@@ -97,7 +98,7 @@ test "a study needs the rings that its widest word does" (widths: [Width; 4]) {
   widest = with_widths([try widths.max()])
   mended = try repaired(with_widths(widths))
   expect mended.rings == (try repaired(widest)).rings
-  expect mended.variants().flat_map(layout.layouts).all(it => it.is_clear(Setup {}))
+  expect variants_of(mended).flat_map(layout.layouts).all(it => it.is_clear(Setup {}))
 }
 
 test "the advice is about the equal regions, while they're on" {
@@ -108,12 +109,12 @@ test "the advice is about the equal regions, while they're on" {
 
   mended = try repaired(with_equal_regions(study()))
   expect mended.equal_regions and mended.rings[0] > 6.7
-  expect mended.variants().flat_map(layout.layouts).all(it => it.is_clear(Setup {}))
+  expect variants_of(mended).flat_map(layout.layouts).all(it => it.is_clear(Setup {}))
 }
 
 fn overlaps_at(take design: Design, hundredths: Int) -> Bool {
   design.setup.error_degrees = TrackerError.units(hundredths)
-  design.variants().flat_map(layout.layouts).any(it => not it.overlaps.is_empty())
+  variants_of(design).flat_map(layout.layouts).any(it => not it.overlaps.is_empty())
 }
 
 // Tries every error in turn.
@@ -138,7 +139,7 @@ test "a set whose regions overlap below another set's limit lowers the study's" 
   // The narrower word tolerates 0.32°. The wider overlaps at 0.31°, and is clear again at 0.32°.
   table = "set,speaker,speaker width\na,wider,504\nb,narrower,502"
   design = with_table(with_equal_regions(beaker_to_ox(6.1)), table)
-  expect tolerated_error(design.variant(1)) == 0.32 and not overlaps_at(copy design, 32)
+  expect tolerated_error(variant_of(design, 1)) == 0.32 and not overlaps_at(copy design, 32)
   expect tolerated_error(design) == 0.3
 }
 

@@ -157,58 +157,17 @@ pub fn Design.use_sets(edit self, take sets: Sets) {
 
 pub fn Design.remove_sets(edit self) { @sets = none }
 
-// A variant is a design that participants see. There's one for each set, and a design without sets
-// is its own.
-pub fn Design.variant_count(self) -> Size { @sets?.names.size else 1 }
+// Returns this design without its sets, and with other items in its items' places.
+pub fn Design.with_items(self, take items: List<Item>) -> Design {
+  proved require items.size == @items.size
+    and every at, item in items { item.id == @items[at].id and item.place == @items[at].place }
 
-pub fn Design.set_name(self, index: Size) -> Text? {
-  require index < @variant_count()
-  claim match @sets {
-    some(sets) => result == Text(sets.names[index])
-    none => result is none
-  }
-
-  sets = try @sets
-  sets.names[index]
-}
-
-pub fn Design.variant(self, index: Size) -> Design {
-  require index < @variant_count()
-  claim never panics
-  claim terminates
-  claim if @sets is none { result == self }
-  claim result.setup == @setup and result.start == @start and result.rings == @rings
-  claim result.equal_regions == @equal_regions
-  claim result.sets is none and result.items.size == @items.size
-
-  // An item has its cell's name and width, and is otherwise as it is in the layout.
-  claim every at, item in @items { is_in_set(result.items[at], item, self, index) }
-
-  sets = @sets else return self
   Design {
     setup: @setup,
     start: @start,
     rings: @rings,
-    items: @items.map(item => sets.item_in(index, item)),
+    items,
     sets: none,
     equal_regions: @equal_regions,
   }
-}
-
-spec fn is_in_set(shown: Item, item: Item, design: Design, set: Int) -> Bool {
-  sets = design.sets else return shown == item
-  if sets.columns.all(column => column.item_id != item.id) { return shown == item }
-  shown.id == item.id
-    and shown.shape == item.shape
-    and shown.place == item.place
-    and every column in sets.columns {
-      if column.item_id == item.id {
-        shown.name == column.cells[set].name
-          and shown.width_at_100 == column.cells[set].width_at_100
-      }
-    }
-}
-
-pub fn Design.variants(self) -> List<Design> {
-  List.filled_by(@variant_count(), index => @variant(index))
 }

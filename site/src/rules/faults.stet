@@ -2,6 +2,7 @@
 import ./design { Design }
 import ./layout { Layout, Target }
 import ./setup { Setup }
+import ./variants { variant_count, variant_of }
 
 pub data Faults { overlaps: Int, is_cut_off: Bool }
 
@@ -18,21 +19,21 @@ pub fn faults_in(layouts: [Layout], setup: Setup) -> Faults {
 }
 
 pub fn faults_by_set(design: Design) -> List<Faults> {
-  claim result.size == design.variant_count()
+  claim result.size == variant_count(design)
   claim every set, faults in result {
-    faults == faults_in(layout.layouts(design.variant(set)), design.setup)
+    faults == faults_in(layout.layouts(variant_of(design, set)), design.setup)
   }
 
   // The harm to rule out is a set that passes, though one gaze sample could count for two targets.
   claim every set, faults in result {
-    every shown in layout.layouts(design.variant(set)) {
+    every shown in layout.layouts(variant_of(design, set)) {
       faults.overlaps > 0 or are_apart(shown.targets)
     }
   }
 
   List.filled_by(
-    design.variant_count(),
-    set => faults_in(layout.layouts(design.variant(set)), design.setup),
+    variant_count(design),
+    set => faults_in(layout.layouts(variant_of(design, set)), design.setup),
   )
 }
 

@@ -3,6 +3,7 @@ import ./design { Design }
 import ./measurement { Measurement }
 import ./pixels { Rect }
 import ./roles { rows_in_set }
+import ./variants { name_of_set, variant_count }
 
 // To add a column, put its heading here, its value in `row_cells`, and its place in the spec,
 // `are_row_cells`.
@@ -55,17 +56,19 @@ spec fn are_edges(left: Str, top: Str, right: Str, bottom: Str, rect: Rect) -> B
 pub fn region_table(design: Design) -> List<List<Text>> {
   // After the heading, there's a line for every row of every rotation of every set, and no other.
   spec count = design.items.size
-  claim result.size == 1 + design.variant_count() * (count * (count + 1))
-  claim every set in 0..design.variant_count() {
-    every line in region_lines(design.set_name(set), rows_in_set(design, set)) { result.has(line) }
+  claim result.size == 1 + variant_count(design) * (count * (count + 1))
+  claim every set in 0..variant_count(design) {
+    every line in region_lines(name_of_set(design, set), rows_in_set(design, set)) {
+      result.has(line)
+    }
   }
 
   claim if design.sets is none { result[0] == row_headings }
   claim every line in result { line.size == column_count(design.sets is not none) }
 
   var lines: List<List<Text>> = [region_headings(design)]
-  for set in 0..design.variant_count() {
-    lines += region_lines(design.set_name(set), rows_in_set(design, set))
+  for set in 0..variant_count(design) {
+    lines += region_lines(name_of_set(design, set), rows_in_set(design, set))
   }
 
   lines

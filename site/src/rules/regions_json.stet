@@ -4,6 +4,7 @@ import ./design { Design }
 import ./measurement { Measurement }
 import ./roles { rows_in_set }
 import ./setup { Setup }
+import ./variants { variant_count }
 
 // The file has `rotations` or `sets`, and leaves out the other.
 pub data Report is Json {
@@ -41,7 +42,7 @@ pub fn report(design: Design) -> Report {
 }
 
 fn rotations_in(design: Design, set: Size) -> List<ReportedRotation> {
-  proved require set < design.variant_count()
+  proved require set < variant_count(design)
   claim are_reported(result, design, set)
 
   rows = rows_in_set(design, set)

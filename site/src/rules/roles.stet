@@ -6,6 +6,7 @@ import ./lists { is_balanced, rotation_lists }
 import ./measurement { Measurement }
 import ./rotation
 import ./rotation_rows { label_in, rows_by_rotation }
+import ./variants { variant_count, variant_of }
 
 // Each rotation's roles are listed by position, so the cross's is first.
 pub fn roles_by_rotation(design: Design) -> List<List<Text>> {
@@ -14,14 +15,14 @@ pub fn roles_by_rotation(design: Design) -> List<List<Text>> {
   claim every roles in result { roles.size == count + 1 and roles[0] == cross_label }
 
   // In every set, a position has an item's role just when that item is the one that's there.
-  claim every set in 0..design.variant_count() {
+  claim every set in 0..variant_count(design) {
     every item in design.items {
-      follows(result, label_in(design, item), rotation.rotations(design.variant(set)), item.id)
+      follows(result, label_in(design, item), rotation.rotations(variant_of(design, set)), item.id)
     }
   }
 
   // Within a list, the numbers of times that a role takes any two positions differ by at most one.
-  claim every list in rotation_lists(count, design.variant_count()) {
+  claim every list in rotation_lists(count, variant_count(design)) {
     every item in design.items { is_spread(result, label_in(design, item), list) }
   }
 
@@ -37,17 +38,17 @@ pub fn roles_by_rotation(design: Design) -> List<List<Text>> {
     role_is_own(design, rotations[index][at], item)
   }
 
-  prove every set in 0..design.variant_count() {
+  prove every set in 0..variant_count(design) {
     every index in 0..count {
       every at in 0..count {
-        rotation.rotations(design.variant(set))[index][at].id == rotations[index][at].id
+        rotation.rotations(variant_of(design, set))[index][at].id == rotations[index][at].id
       }
     }
   } by {
     rotation.sets_rotate_alike(design, set, index, at)
   }
 
-  prove every list in rotation_lists(count, design.variant_count()) {
+  prove every list in rotation_lists(count, variant_count(design)) {
     every item in design.items { is_spread(all, label_in(design, item), list) }
   } by {
     spreads(all, label_in(design, item), rotations, item.id, list)
@@ -140,7 +141,7 @@ proof fn counts_one_rotation(
 // A set has the rows that the layout would have with its names and widths, and their roles. A
 // design without sets has just its own rows.
 pub fn rows_in_set(design: Design, set: Size) -> List<List<Measurement>> {
-  require set < design.variant_count()
+  require set < variant_count(design)
   spec count = design.items.size
   claim result.size == count and every rows in result { rows.size == count + 1 }
   claim if design.sets is none { result == rows_by_rotation(design) }
@@ -149,7 +150,7 @@ pub fn rows_in_set(design: Design, set: Size) -> List<List<Measurement>> {
       every position, row in rows {
         row.role == roles_by_rotation(design)[index][position]
           and row == Measurement {
-            ..rows_by_rotation(design.variant(set))[index][position],
+            ..rows_by_rotation(variant_of(design, set))[index][position],
             role: row.role,
           }
       }
@@ -157,7 +158,7 @@ pub fn rows_in_set(design: Design, set: Size) -> List<List<Measurement>> {
   }
 
   if design.sets is none { return rows_by_rotation(design) }
-  (all, roles) = (rows_by_rotation(design.variant(set)), roles_by_rotation(design))
+  (all, roles) = (rows_by_rotation(variant_of(design, set)), roles_by_rotation(design))
   List.filled_by(all.size, index => with_roles(all[index], roles[index]))
 }
 

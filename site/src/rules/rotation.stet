@@ -2,6 +2,7 @@
 // the items were put, in order of ring and then clockwise from the top.
 import ./design { Design }
 import ./item { Item, Place }
+import ./variants { variant_count, variant_of }
 
 // Returns the full set of rotations. Each lists its items by position, and the first is the design
 // as it was drawn. From one to the next, every item moves on by a position, from ring to ring too.
@@ -135,10 +136,10 @@ fn in_order(places: [Place]) -> List<Int> {
 
 // Names and widths make no difference to which item is in a position.
 pub proof fn sets_rotate_alike(design: Design, set: Size, steps: Size, at: Size) {
-  require set < design.variant_count(), steps < design.items.size, at < design.items.size
-  claim rotations(design.variant(set))[steps][at].id == rotations(design)[steps][at].id
+  require set < variant_count(design), steps < design.items.size, at < design.items.size
+  claim rotations(variant_of(design, set))[steps][at].id == rotations(design)[steps][at].id
 
-  variant = design.variant(set)
+  variant = variant_of(design, set)
   prove identical(places_in(variant), places_in(design))
   home = steps_back(at, steps, design.items.size)
   came = in_order(places_in(design))[home]

@@ -4,10 +4,11 @@ import ./item { Item, Name, usual_word }
 import ./set_table_rows { looks_empty }
 import ./set_table_writer { write_table }
 import ./setup { Setup }
+import ./variants { variant_of, variants_of }
 
 // Lists each set's items, with any width after a colon.
 fn shown(design: Design) -> List<Text> {
-  design.variants().map(variant => variant.items.map(described).join("|"))
+  variants_of(design).map(variant => variant.items.map(described).join("|"))
 }
 
 fn described(item: Item) -> Text { item.name + (item.width_at_100.map(it => ":{it}") else "") }
@@ -133,7 +134,7 @@ test "a box takes a name and keeps its size, and can't have a width" {
   pictures = Example.visual_world.design(Setup {})
   design = with_table(pictures, "set,cohort\na,beetle")
   expect shown(design) == ["target|beetle|rhyme|unrelated"]
-  expect design.variant(0).items.all(item => item.shape == :box(:pixels(260), :pixels(260)))
+  expect variant_of(design, 0).items.all(item => item.shape == :box(:pixels(260), :pixels(260)))
   expect refusal("set,cohort,cohort width\na,beetle,", pictures)
     == "1: “cohort” is a box, so there can't be a column “cohort width”."
 }

@@ -5,6 +5,7 @@ import ./examples { Example, loses_work }
 import ./helpers { four_words, with_width }
 import ./item { Place, usual_box, usual_word }
 import ./setup { Setup }
+import ./variants { variant_count, variant_of, variants_of }
 
 // The columns aren't in the items' order, and cohort and rhyme have none.
 fn two_sets() -> Sets {
@@ -24,19 +25,19 @@ fn with_two_sets() -> Design {
 }
 
 fn names_in(design: Design, set: Size) -> Text {
-  design.variant(set).items.map(item => item.name).join(" ")
+  variant_of(design, set).items.map(item => item.name).join(" ")
 }
 
 test "a set has its cells' names, and the layout's for an item with no column" {
-  expect with_two_sets().variant_count() == 2
+  expect variant_count(with_two_sets()) == 2
   expect names_in(with_two_sets(), 0) == "target cohort rhyme carriage"
   expect names_in(with_two_sets(), 1) == "HAMMER cohort rhyme moon"
-  expect four_words().variants() == [four_words()]
+  expect variants_of(four_words()) == [four_words()]
 }
 
 test "a cell never takes the layout's width, even if it has the same name" {
   design = with_width(with_width(with_two_sets(), 1, 900), 2, 300)
-  expect design.variants().map(it => it.items.map(item => item.width_at_100 else 0))
+  expect variants_of(design).map(it => it.items.map(item => item.width_at_100 else 0))
     == [[0, 300, 0, 0], [445, 300, 0, 0]]
 }
 
@@ -45,7 +46,7 @@ test "a column follows its item through renaming and moving" {
   design.update((try design.find(1)).renamed("filler"))
   design.move(1, Place { ring: 0, direction: 200 })
   expect design.sets == two_sets()
-  moved = try design.variant(1).find(1)
+  moved = try variant_of(design, 1).find(1)
   expect moved.name == "HAMMER" and moved.width_at_100 == 445 and moved.place.direction == 200
 }
 
@@ -56,7 +57,7 @@ test "a column goes with its item, and the next item with that id doesn't get it
   expect names_in(design, 0) == "target cohort rhyme word"
 
   design.remove(1)
-  expect design.variant_count() == 2 and names_in(design, 1) == "cohort rhyme word"
+  expect variant_count(design) == 2 and names_in(design, 1) == "cohort rhyme word"
 }
 
 test "a box never gets a column of widths" {

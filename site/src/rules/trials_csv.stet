@@ -4,6 +4,7 @@ import ./design { Design }
 import ./layout { Layout }
 import ./lists { rotation_lists }
 import ./roles { roles_by_rotation }
+import ./variants { name_of_set, variant_count, variant_of }
 
 // To add a column, put its heading here, its value in `rotation_cells`, and its place in
 // `are_rotation_cells`.
@@ -57,15 +58,15 @@ spec fn are_rotation_cells(cells: [Text], rotation: Int, shown: Layout) -> Bool 
 pub fn trial_table(design: Design) -> List<List<Text>> {
   // After the heading, there's a line for every rotation of every set, in order, and no other.
   spec count = design.items.size
-  claim result.size == 1 + design.variant_count() * count
-  claim every set in 0..design.variant_count() {
+  claim result.size == 1 + variant_count(design) * count
+  claim every set in 0..variant_count(design) {
     every index, line in trial_lines(design, set) { result[1 + set * count + index] == line }
   }
 
   claim every line in result { line.size > 0 }
 
   var lines: List<List<Text>> = [trial_headings(design)]
-  for set in 0..design.variant_count() { lines += trial_lines(design, set) }
+  for set in 0..variant_count(design) { lines += trial_lines(design, set) }
 
   lines
 }
@@ -78,20 +79,20 @@ fn trial_headings(design: Design) -> List<Text> {
 
 // Returns a line for each rotation of one set.
 fn trial_lines(design: Design, set: Size) -> List<List<Text>> {
-  proved require set < design.variant_count()
+  proved require set < variant_count(design)
   claim result.size == design.items.size
   claim every index, line in result { is_trial_line(line, design, set, index) }
 
-  layouts = layout.layouts(design.variant(set))
+  layouts = layout.layouts(variant_of(design, set))
   cells = List.filled_by(layouts.size, index => rotation_cells(index + 1, layouts[index]))
-  name = design.set_name(set) else return cells
+  name = name_of_set(design, set) else return cells
   roles = roles_by_rotation(design)
   List.filled_by(cells.size, index => [name] + cells[index] + roles[index][1..])
 }
 
 // In a set, the rotation's cells come between the set's name and the items' roles.
 spec fn is_trial_line(line: [Text], design: Design, set: Size, index: Size) -> Bool {
-  shown = layout.layouts(design.variant(set))[index]
+  shown = layout.layouts(variant_of(design, set))[index]
   sets = design.sets else return are_rotation_cells(line, index + 1, shown)
   roles_at = line.size - design.items.size
 
@@ -105,8 +106,8 @@ pub fn list_table(design: Design) -> List<List<Text>> {
   // After the heading, each list has each set's line of trials.csv for the rotation that it gives
   // that set, and there's no other line.
   spec count = design.items.size
-  claim result.size == 1 + count * design.variant_count()
-  claim every list, rotations in rotation_lists(count, design.variant_count()) {
+  claim result.size == 1 + count * variant_count(design)
+  claim every list, rotations in rotation_lists(count, variant_count(design)) {
     every set, rotation in rotations {
       any line in result {
         is_list_line(line, list + 1, trial_lines(design, set)[rotation])
@@ -116,9 +117,9 @@ pub fn list_table(design: Design) -> List<List<Text>> {
 
   claim every line in result { line.size > 0 }
 
-  trials = List.filled_by(design.variant_count(), set => trial_lines(design, set))
+  trials = List.filled_by(variant_count(design), set => trial_lines(design, set))
   var lines: List<List<Text>> = [["list"] + trial_headings(design)]
-  for list, rotations in rotation_lists(design.items.size, design.variant_count()) {
+  for list, rotations in rotation_lists(design.items.size, variant_count(design)) {
     for set, rotation in rotations { lines.push(list_line(list + 1, trials[set][rotation])) }
   }
 

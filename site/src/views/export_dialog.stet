@@ -6,6 +6,7 @@ import widgets/dialog
 import widgets/tabs
 import ../editor
 import ../rules/exports { Export, offered }
+import ../rules/variants { variants_of }
 
 table summary(kind: Export) -> Str {
   :regions      => "A row for each item in each rotation: where to draw it, and its region with the margin."
@@ -102,7 +103,7 @@ view Warnings() {
 }
 
 view CourierNote() {
-  count = editor.design.variants().sum(
+  count = variants_of(editor.design).sum(
     variant => variant.items.count(item => item.shape is :word(_) and item.width_at_100 is none)
   )
 
