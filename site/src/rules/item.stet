@@ -63,6 +63,8 @@ pub fn Item.renamed(self, typed: TypedName) -> Item {
   if name == @name { self } else { Item { ..self, name, width_at_100: none } }
 }
 
+pub fn Item.is_in_courier(self) -> Bool { @shape is :word(_) and @width_at_100 is none }
+
 pub fn Item.body_at(self, setup: Setup, center: Point) -> Rect {
   // An entered width is scaled to the font's size, and rounded up to a whole pixel.
   claim if @width_at_100 is some(entry) {

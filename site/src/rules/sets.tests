@@ -5,7 +5,7 @@ import ./examples { Example, loses_work }
 import ./helpers { four_words, with_width }
 import ./item { Place, usual_box, usual_word }
 import ./setup { Setup }
-import ./variants { variant_count, variant_of, variants_of }
+import ./variants { variant_count, variant_of, variants_of, words_in_courier }
 
 // The columns aren't in the items' order, and cohort and rhyme have none.
 fn two_sets() -> Sets {
@@ -39,6 +39,12 @@ test "a cell never takes the layout's width, even if it has the same name" {
   design = with_width(with_width(with_two_sets(), 1, 900), 2, 300)
   expect variants_of(design).map(it => it.items.map(item => item.width_at_100 else 0))
     == [[0, 300, 0, 0], [445, 300, 0, 0]]
+}
+
+test "a word is counted in Courier in each set where it has no width, and a box never is" {
+  expect words_in_courier(four_words()) == 4 and words_in_courier(with_two_sets()) == 7
+  expect words_in_courier(with_width(with_width(with_two_sets(), 1, 900), 2, 300)) == 5
+  expect words_in_courier(Example.visual_world.design(Setup {})) == 0
 }
 
 test "a column follows its item through renaming and moving" {

@@ -49,3 +49,8 @@ spec fn is_in_set(shown: Item, item: Item, design: Design, set: Int) -> Bool {
 pub fn variants_of(design: Design) -> List<Design> {
   List.filled_by(variant_count(design), index => variant_of(design, index))
 }
+
+// Counts the words that have no entered width, once in each set.
+pub fn words_in_courier(design: Design) -> Int {
+  variants_of(design).sum(variant => variant.items.count(item => item.is_in_courier()))
+}

@@ -6,7 +6,7 @@ import widgets/dialog
 import widgets/tabs
 import ../editor
 import ../rules/exports { Export, offered }
-import ../rules/variants { variants_of }
+import ../rules/variants { words_in_courier }
 
 table summary(kind: Export) -> Str {
   :regions      => "A row for each item in each rotation: where to draw it, and its region with the margin."
@@ -103,9 +103,7 @@ view Warnings() {
 }
 
 view CourierNote() {
-  count = variants_of(editor.design).sum(
-    variant => variant.items.count(item => item.shape is :word(_) and item.width_at_100 is none)
-  )
+  count = words_in_courier(editor.design)
 
   if count > 0 {
     <p role="note">
