@@ -2,12 +2,12 @@
 import uploads
 import widgets/dialog
 import widgets/toasts
+import ../chosen_file { read_text }
 import ../editor
 import ../rules/set_table
 import ../rules/set_table_rows { unify_line_ends }
 import ../rules/set_table_writer { write_table }
 import ../rules/sets { max_sets }
-import ./toolbar { read_text }
 
 pub view SetsDialog(on.close) {
   var text = write_table(editor.design)

@@ -5,16 +5,13 @@ import uploads
 import widgets/dialog
 import widgets/menus
 import widgets/toasts
+import ../chosen_file { read_text }
 import ../editor
 import ../rules/design { Design }
 import ../rules/design_file
 import ../rules/examples { Example, loses_work }
 import ./export_dialog { ExportDialog }
 import ./sets_dialog { SetsDialog }
-
-// The largest layout, with its sets, takes under 2 MB. This keeps a recording that's chosen by
-// mistake from being read.
-const max_file_bytes = 4_000_000
 
 pub view Toolbar() {
   var is_exporting = false
@@ -91,10 +88,6 @@ action open_example(example: Example) {
 
   // Another tab may have changed the setup while the question was open.
   editor.open(example.design(editor.design.setup))
-}
-
-pub fn read_text(file: File) -> Text? {
-  if Files.size(file) <= max_file_bytes { await Files.read_text(file) } else { none }
 }
 
 action open_file(file: File) {

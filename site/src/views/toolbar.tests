@@ -2,7 +2,6 @@ import json
 import test_tabs { BrowserTab, css, open_blank_tab, open_tab }
 import ../page_helpers { enter, open_design, open_file, open_two_boxes }
 import ../rules/helpers { bench, four_words, with_table }
-import ../rules/item { max_items, usual_word }
 
 with test_tabs
 
@@ -131,19 +130,4 @@ test "a setup counts as work when a file would replace it, and an untouched exam
   enter(tab, "Viewing distance cm", "70.5")
   replace_with(tab, none)
   expect tab.value("Viewing distance cm") == "70.5" and tab.is_visible("Replace")
-}
-
-test "the largest study is small enough to open again, even from an indented file" {
-  set_time_limit(2m)
-  var design = Design(bench, 8)
-  for index in 0..max_items { _ = design.add("w{index}", usual_word, 0) }
-
-  // JSON takes six bytes for this character.
-  cell = "{"\u{1}".repeat(40)},10000"
-  var text = "set,{design.items.map(it => "{it.name},{it.name} width").join(",")}"
-  for index in 0..200 { text.add("\ns{index}{",{cell}".repeat(max_items)}") }
-
-  study = with_table(design, text)
-  saved = json.pretty(json.encode(study))
-  expect saved.size <= max_file_bytes and design_file.read(saved) == study
 }
