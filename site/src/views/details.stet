@@ -5,7 +5,7 @@ import widgets/tabs
 import ../editor
 import ../rules/measurement { measurements }
 import ./problems { Problems }
-import ./shapes { tint_count }
+import ./shapes { tint }
 
 table Detail | label: Str {
   problems   | "Problems"
@@ -101,7 +101,7 @@ view Occupant(rotation: Int, position: Int) {
   layout = editor.layouts.get(rotation - 1) else return
   item = layout.targets.get(position)?.item else return
 
-  <span class="occupant tint-{item.id % tint_count}">
+  <span class="occupant {tint(item)}">
     <span class="swatch" class.word={item.shape is :word(_)}></span>
     {layout.label(position)}
   </span>

@@ -2,7 +2,7 @@
 import icons { Icon }
 import ../editor
 import ../rules/layout { Layout }
-import ./shapes { Area, Overlaps, tint_count }
+import ./shapes { Area, Overlaps, tint }
 
 pub view Filmstrip() {
   <div class="filmstrip" role="group" aria-label="Rotations">
@@ -32,7 +32,7 @@ view Thumbnail(layout: Layout) {
   <svg class="thumbnail" viewBox="0 0 {setup.width_px} {setup.height_px}" aria-hidden="true">
     for position, target in layout.targets key position {
       item = target.item else continue
-      <Area class="tint-{item.id % tint_count}" area={target.body}/>
+      <Area class={tint(item)} area={target.body}/>
     }
     <Overlaps layout={layout}/>
   </svg>

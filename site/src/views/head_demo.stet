@@ -3,7 +3,7 @@ import icons { Icon }
 import math { tau }
 import ../editor
 import ../rules/margin { Head }
-import ./shapes { Area, tint_count }
+import ./shapes { Area, tint }
 
 var is_playing = false
 var seconds = 0.0
@@ -62,7 +62,7 @@ view FromAbove() {
         item = target.item else continue
         left = @setup.point_at(F64(target.body.left), 0.0).x
         right = @setup.point_at(F64(target.body.right), 0.0).x
-        <polygon class="tint-{item.id % tint_count}" points="{left},0 {right},0 {eye_x},{eye_y}"/>
+        <polygon class={tint(item)} points="{left},0 {right},0 {eye_x},{eye_y}"/>
       }
       <line x1={-half_width} y1="0" x2={half_width} y2="0"/>
       <g class="head" transform="translate({eye_x} {eye_y})">

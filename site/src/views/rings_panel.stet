@@ -6,7 +6,7 @@ import ../rules/item { Item, Name, Shape, max_items, usual_box, usual_word }
 import ./field { Field }
 import ./help { Introduction }
 import ./inspector { Inspector }
-import ./shapes { tint_count }
+import ./shapes { tint }
 
 live is_full = editor.design.items.size == max_items
 
@@ -83,7 +83,7 @@ view Chip(item: Item) {
   label = editor.design.role_of(item)
 
   <button
-    class="plain item-chip tint-{item.id % tint_count}"
+    class="plain item-chip {tint(item)}"
     aria-label="Edit {label}"
     aria-pressed={is_selected}
     on.click={editor.select(if is_selected { none } else { item.id })}

@@ -1,9 +1,13 @@
-// What the large drawing of the screen and the small ones share.
+// What the drawings share, and the items' colors.
+import ../rules/item { Item }
 import ../rules/layout { Layout }
 import ../rules/pixels { Rect }
 
-// style.css has this many classes, from tint-0 up.
-pub const tint_count = 6
+// style.css gives each of these its color.
+const tints: List<Literal> = ["tint-0", "tint-1", "tint-2", "tint-3", "tint-4", "tint-5"]
+
+// Returns the class for an item's color, which it keeps in every rotation and set.
+pub fn tint(item: Item) -> Literal { tints[item.id % tints.size] }
 
 pub view Area(area: Rect, ...rect) {
   <rect x={area.left} y={area.top} width={area.width()} height={area.height()} .../>

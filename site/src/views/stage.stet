@@ -9,7 +9,7 @@ import ../rules/points { start_point }
 import ../rules/setup { Point, Setup }
 import ../rules/sight
 import ./head_demo { Reports }
-import ./shapes { Area, Overlaps, tint_count }
+import ./shapes { Area, Overlaps, tint }
 
 live setup = editor.design.setup
 
@@ -114,7 +114,7 @@ view Stimulus(item: Item, body: Rect) {
   (width, height) = (F64(body.width()), F64(body.height()))
 
   <g
-    class="stimulus tint-{item.id % tint_count}"
+    class="stimulus {tint(item)}"
     data-item="{item.id}"
     class.selected={editor.selected?.id == item.id}
     on.pointerdown={pointer.grab(:item(item.id), (x, y), event)}
