@@ -85,6 +85,7 @@ main {
 /* The rings scroll by themselves, so the inspector stays in sight and never covers the focus. */
 .rings { flex: 1; min-height: 6rem; overflow-y: auto; scroll-padding-block: 2rem }
 .inspector { border-top: 1px solid var(--border); box-shadow: 0 -8px 16px -12px #0006 }
+#set-note { overflow-wrap: anywhere }
 
 .chips { display: flex; flex-wrap: wrap; gap: 0.3rem }
 
@@ -104,12 +105,6 @@ main {
 .item-chip[aria-pressed="true"] { border-color: var(--tint); box-shadow: 0 0 0 1px var(--tint) }
 .swatch { flex: none; width: 0.7rem; height: 0.7rem; border: 2px solid var(--tint); background: var(--tint) }
 .swatch.word { height: 0.5rem; background: none }
-
-dialog:is(.export, .sets) { width: min(60rem, 100vw - 2rem); max-width: none; --code-max-height: 36dvh }
-dialog:is(.export, .sets) .stack > * { min-width: 0; margin-block: 0 }
-dialog.by-set.export { --code-max-height: 22dvh }
-.equal-regions { gap: 0.25rem 1rem }
-dialog.sets .alert, #set-note { overflow-wrap: anywhere }
 
 .notices {
   anchor-name: --notices;

@@ -1,3 +1,7 @@
+dialog.sets { width: min(60rem, 100vw - 2rem); max-width: none }
+dialog.sets .stack > * { min-width: 0; margin-block: 0 }
+.alert { overflow-wrap: anywhere }
+
 /* The field is as tall as the numbers beside it, and the two scroll together. */
 .table-field { display: grid; grid-template-columns: auto minmax(0, 1fr); max-height: 36dvh; overflow-y: auto; border: 1px solid var(--input); border-radius: 6px }
 .table-field:focus-within { outline: 2px solid var(--primary) }
