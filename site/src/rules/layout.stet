@@ -22,7 +22,6 @@ pub type Target {
   pub readonly region: Rect,
 }
   claim @shifted.covers(@body) and @shifted.covers(@still) and @region.covers(@shifted)
-  claim @region.covers(@body) and @region.covers(@still)
   claim is_wide_enough(@body, @item)
 
 // A word isn't narrower than the width that was entered, at the font size that it has here.
