@@ -68,6 +68,8 @@ pub fn region_table(design: Design) -> List<List<Text>> {
 
   var lines: List<List<Text>> = [region_headings(design)]
   for set in 0..variant_count(design) {
+    invariant lines.size > 0 and if design.sets is none { lines[0] == row_headings }
+
     lines += region_lines(name_of_set(design, set), rows_in_set(design, set))
   }
 
@@ -81,6 +83,7 @@ spec fn column_count(has_sets: Bool) -> Int {
 
 fn region_headings(design: Design) -> List<Text> {
   claim result.size == column_count(design.sets is not none)
+  claim if design.sets is none { result == row_headings }
 
   if design.sets is none { row_headings } else { ["set"] + row_headings + ["role"] }
 }

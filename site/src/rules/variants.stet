@@ -3,7 +3,15 @@
 import ./design { Design }
 import ./item { Item }
 
-pub fn variant_count(design: Design) -> Size { design.sets?.names.size else 1 }
+pub fn variant_count(design: Design) -> Size {
+  // The exports' claims count the sets by this, so it has to leave none out.
+  claim match design.sets {
+    some(sets) => result == sets.names.size
+    none => result == 1
+  }
+
+  design.sets?.names.size else 1
+}
 
 pub fn name_of_set(design: Design, index: Size) -> Text? {
   require index < variant_count(design)
